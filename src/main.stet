@@ -1,0 +1,26 @@
+// spillway --listen HOST:PORT
+//
+// A DNP3 outstation that simulates a dam's spillway gates, for training operators.
+import cli
+import net
+import tasks
+import server/listener
+import ./talk
+
+data Options is cli.Cli {
+  listen: net.Address,  // where masters connect
+}
+
+// The exit code is 2 for a bad option, and 1 for any other failure.
+fn main() {
+  Options { listen: address } = cli.read<Options>("spillway")
+  has_listened = listener.serve(
+    address.host,
+    address.port,
+    talk.options,
+    port => Console.line("listening on {address.line_with_port(port)}"),
+    connection => talk.handle_connection(edit connection),
+    talk.send_goodbye,
+  )
+  if not has_listened { tasks.quit(1) }
+}

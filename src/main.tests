@@ -1,0 +1,52 @@
+// These tests run the real main on a simulated network and clock.
+import server/scenarios { checkpoint, send_sigterm, write_bytes }
+import ./hex
+import ./link { Frame }
+
+fn with_server(scenario: fn()) {
+  scenarios.run(main, settings: ["--listen", "127.0.0.1:8090"], scenario)
+}
+
+// Sends bytes on the named connection, which stays open, and returns what arrives.
+fn send(connection: Str, bytes: [u8]) -> List<u8> { write_bytes(connection, bytes, 200ms).bytes() }
+
+fn status_request(to: u16 = 10) -> List<u8> {
+  Frame { control: 0xc9, destination: to, source: 1 }.encode()
+}
+
+fn status_reply() -> List<u8> { Frame { control: 0x0b, destination: 1, source: 10 }.encode() }
+
+test "a frame is answered, however TCP splits it" with scenarios {
+  with_server(() => {
+    request = status_request()
+    for byte in request[..9] { expect send("a", [byte]) == [] }
+
+    expect send("a", request[9..] + request) == status_reply() + status_reply()
+  })
+}
+
+test "noise, damaged frames and other stations' frames are skipped" with scenarios {
+  with_server(() => {
+    var damaged = status_request()
+    damaged[9] ^= 1
+    expect send("a", damaged + hex.bytes("00 05 05 64") + status_request(to: 11)) == []
+    expect send("a", status_request()) == status_reply()
+  })
+}
+
+test "a connection that doesn't begin as DNP3 is closed" with scenarios {
+  with_server(() => {
+    reply = write_bytes("a", concat(["hello\n", status_request()]), 5s)
+    expect reply.bytes() == [] and reply.is_closed()
+  })
+}
+
+test "a shutdown doesn't wait for an idle master" with scenarios {
+  with_server(() => {
+    expect send("a", status_request()) == status_reply()
+    since = checkpoint()
+    send_sigterm()
+    expect since.exit_codes() == [0]
+    expect checkpoint().at - since.at < 1000
+  })
+}
