@@ -18,8 +18,8 @@ const dnp_crc = crc.Crc.of(0xa6bc)
 // The addresses from 0xfff0 up are for broadcasts and other special uses.
 pub type Address = u16 where it < 0xfff0
 
-pub data Frame { control: u8, destination: u16, source: u16, payload: List<u8> = [] }
-  where payload.size <= max_payload_size
+pub type Payload = List<u8> where it.size <= max_payload_size
+pub data Frame { control: u8, destination: u16, source: u16, payload: Payload = [] }
 
 // What's at the front of the input. `size` is how many bytes of the input it takes up.
 pub type Scan = incomplete | damaged(size: Size) | frame(frame: Frame, size: Size)

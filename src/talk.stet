@@ -2,11 +2,11 @@
 import net
 import tasks
 import server/listener
+import ./channel { Channel }
 import ./link { Frame }
 
 const outstation_address = 10
-const request_link_status = 0xc9
-const link_status = 0x0b
+const master_address = 1
 
 pub const options: listener.Options = listener.Options {
   idle_timeout: 10m,  // Masters may poll slowly.
@@ -21,13 +21,9 @@ pub fn handle_connection(edit connection: listener.Connection) {
   connection.mark_idle()
   if connection.peek(link.start.size) != link.start { return }
 
+  var channel = Channel(outstation_address, master_address)
   loop {
-    frame = read_frame(edit connection)
-    if frame.destination == outstation_address and frame.control == request_link_status {
-      reply = Frame { control: link_status, destination: frame.source, source: outstation_address }
-      connection.send(reply.encode())
-    }
-
+    connection.send(channel.receive(read_frame(edit connection)).reply)
     connection.mark_idle()
   }
 }
