@@ -1,25 +1,29 @@
-// spillway --listen HOST:PORT
+// spillway --listen HOST:PORT --scenario FILE
 //
 // A DNP3 outstation that simulates a dam's spillway gates, for training operators.
 import cli
 import net
+import settings
 import tasks
 import server/listener
+import ./scenario { Scenario }
 import ./talk
 
 data Options is cli.Cli {
   listen: net.Address,  // where masters connect
+  scenario: cli.File,   // the JSON file that describes the dam and the exercise
 }
 
-// The exit code is 2 for a bad option, and 1 for any other failure.
+// The exit code is 2 for a bad option or scenario, and 1 for any other failure.
 fn main() {
-  Options { listen: address } = cli.read<Options>("spillway")
+  Options { listen: address, scenario: file } = cli.read<Options>("spillway")
+  exercise = settings.json_file<Scenario>(file.path())
   has_listened = listener.serve(
     address.host,
     address.port,
     talk.options,
     port => Console.line("listening on {address.line_with_port(port)}"),
-    connection => talk.handle_connection(edit connection),
+    connection => talk.handle_connection(edit connection, exercise.dnp3),
     talk.send_goodbye,
   )
   if not has_listened { tasks.quit(1) }

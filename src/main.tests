@@ -1,17 +1,24 @@
 // These tests run the real main on a simulated network and clock.
-import server/scenarios { checkpoint, send_sigterm, write_bytes }
+import server/scenarios { checkpoint, run_command, send_sigterm, write_bytes }
 import ./hex
 import ./link { Frame }
+import ./samples
 
-fn with_server(scenario: fn()) {
-  scenarios.run(main, settings: ["--listen", "127.0.0.1:8090"], scenario)
+fn with_server(scene: fn()) {
+  file = samples.scenario_json(`"dnp3": { "masters": [1, 2] }`)
+  scenarios.run(
+    main,
+    settings: ["--listen", "127.0.0.1:8090", "--scenario", "dam.json"],
+    files: [("dam.json", file)],
+    scene,
+  )
 }
 
 // Sends bytes on the named connection, which stays open, and returns what arrives.
 fn send(connection: Str, bytes: [u8]) -> List<u8> { write_bytes(connection, bytes, 200ms).bytes() }
 
-fn status_request(to: u16 = 10) -> List<u8> {
-  Frame { control: 0xc9, destination: to, source: 1 }.encode()
+fn status_request(to: u16 = 10, from: u16 = 1) -> List<u8> {
+  Frame { control: 0xc9, destination: to, source: from }.encode()
 }
 
 fn status_reply() -> List<u8> { Frame { control: 0x0b, destination: 1, source: 10 }.encode() }
@@ -30,6 +37,7 @@ test "noise, damaged frames and other stations' frames are skipped" with scenari
     var damaged = status_request()
     damaged[9] ^= 1
     expect send("a", damaged + hex.bytes("00 05 05 64") + status_request(to: 11)) == []
+    expect send("a", status_request(from: 3)) == []
     expect send("a", status_request()) == status_reply()
   })
 }
@@ -48,5 +56,14 @@ test "a shutdown doesn't wait for an idle master" with scenarios {
     send_sigterm()
     expect since.exit_codes() == [0]
     expect checkpoint().at - since.at < 1000
+  })
+}
+
+test "a mistake in the scenario is named, and the server doesn't start" with scenarios {
+  file = samples.scenario_json().replace(`"area_km2": 1`, `"area_km2": -1`)
+  scenarios.run(main, autostart: false, files: [("dam.json", file)], () => {
+    result = run_command("--listen 127.0.0.1:8090 --scenario dam.json")
+    expect result.exit_code == 2
+    expect result.stderr == "error: \"dam.json\":1: area_km2: must be more than 0\n"
   })
 }

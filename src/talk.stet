@@ -3,10 +3,8 @@ import net
 import tasks
 import server/listener
 import ./channel { Channel }
-import ./link { Frame }
-
-const outstation_address = 10
-const master_address = 1
+import ./link { Address, Frame }
+import ./scenario { Dnp3 }
 
 pub const options: listener.Options = listener.Options {
   idle_timeout: 10m,  // Masters may poll slowly.
@@ -16,15 +14,18 @@ pub const options: listener.Options = listener.Options {
   limits: tasks.Limits { cpu: :per_slice(10s), memory: 1 << 20 },
 }
 
-pub fn handle_connection(edit connection: listener.Connection) {
+pub fn handle_connection(edit connection: listener.Connection, dnp3: Dnp3) {
   // Skipping noise would let a client of some other protocol smuggle a frame in.
   connection.mark_idle()
   if connection.peek(link.start.size) != link.start { return }
 
-  var channel = Channel(outstation_address, master_address)
+  var channels = Map.of(dnp3.masters, master => (master, Channel(dnp3.outstation, master)))
   loop {
-    connection.send(channel.receive(read_frame(edit connection)).reply)
     connection.mark_idle()
+    frame = read_frame(edit connection)
+    master = Address.of(frame.source) else continue
+    edit channel = channels.get(master) else continue
+    connection.send(channel.receive(frame).reply)
   }
 }
 

@@ -1,0 +1,47 @@
+// The simulated dam: a lake with vertical sides, a river that fills it and gates that drain it.
+import ./gate { Gate, Order }
+import ./rating { Flow, Meters, Rating }
+import ./scenario { Area, Scenario }
+
+const square_meters_per_km2 = 1_000_000.0
+
+pub type Plant {
+  pub readonly gates: List<Gate>,
+  pub readonly level: Meters,
+  pub readonly inflow: Flow,
+  area: Area,
+  alarm_level: Meters,
+  rating: Frozen<Rating>,
+}
+
+pub fn Plant.new(scenario: Scenario) -> Plant {
+  Plant {
+    gates: scenario.gates.map(setup => Gate(setup.percent_per_minute, setup.opening())),
+    level: scenario.lake.level_m,
+    inflow: scenario.lake.inflow_m3s,
+    area: scenario.lake.area_km2,
+    alarm_level: scenario.lake.alarm_level_m,
+    rating: Frozen.of(scenario.rating),
+  }
+}
+
+pub fn Plant.flow_through(self, gate: Gate) -> F64 { @rating.flow(@level, gate.percent_open()) }
+
+pub fn Plant.outflow(self) -> F64 { @gates.sum(gate => @flow_through(gate)) }
+
+pub fn Plant.is_lake_high(self) -> Bool { @level >= @alarm_level }
+
+pub fn Plant.is_overtopping(self) -> Bool { @level >= @rating.highest_level() }
+
+pub fn Plant.order(edit self, gate: Int, order: Order) { @gates[gate].obey(order) }
+
+pub fn Plant.step(edit self) {
+  gained = (@inflow - @outflow()) * gate.step_time.float_seconds()
+  level = @level + gained / (@area * square_meters_per_km2)
+
+  // The table's first row is the spillway's sill. Its last is the top of the dam, and any more
+  // water runs over that.
+  @level = level.clamp(@rating.lowest_level(), @rating.highest_level())
+
+  for edit each_gate in @gates { each_gate.step() }
+}

@@ -1,0 +1,21 @@
+// A small dam with round numbers, for tests.
+import json
+import ./scenario { Scenario }
+
+// The gates move by 1% and 0.1% a second. At the starting level, each passes 1 m³/s for every 1%
+// that it's open, and 1,000 m³ moves the lake by a millimeter.
+const dam = `
+  "lake": { "area_km2": 1, "level_m": 105, "alarm_level_m": 108, "inflow_m3s": 0 },
+  "gates": [{ "percent_per_minute": 60 }, { "percent_per_minute": 6 }],
+  "rating": {
+    "open_percent": [0, 100],
+    "rows": [{ "level_m": 100, "flows_m3s": [0, 0] }, { "level_m": 110, "flows_m3s": [0, 200] }]
+  }
+  `
+
+// `more` has further fields, as in `"dnp3": {}`.
+pub fn scenario_json(more: Str = "") -> Text {
+  if more.is_empty() { "\{{dam}}" } else { "\{{dam}, {more}}" }
+}
+
+pub fn scenario(more: Str = "") -> Scenario { json.decode_strict<Scenario>(scenario_json(more)) }

@@ -1,0 +1,33 @@
+// The instructor's file, which describes the dam and the exercise. README.md lists its fields.
+import json { Json }
+import ./gate { Opening, Speed }
+import ./link { Address }
+import ./rating { Flow, Meters, Rating }
+
+pub const max_gates = 64
+pub const max_masters = 64
+
+pub type Percent = Decimal(1)
+pub type OpenPercent = Percent where 0 <= it <= 100
+pub type Area = F64 where it > 0.0, "must be more than 0"
+
+pub data Lake { area_km2: Area, level_m: Meters, alarm_level_m: Meters, inflow_m3s: Flow }
+
+pub data GateSetup { percent_per_minute: Speed, open_percent: OpenPercent = 0 }
+
+pub fn GateSetup.opening(self) -> Opening { @open_percent.units }
+
+pub data Dnp3 { outstation: Address = 10, masters: List<Address> = [1] }
+  where 1 <= masters.size <= max_masters, "needs 1 to 64 masters",
+    Set.of(masters).size == masters.size and not masters.has(outstation),
+    "each station needs an address of its own"
+
+pub data Scenario is Json {
+  lake: Lake,
+  gates: List<GateSetup>,
+  rating: Rating,
+  dnp3: Dnp3 = Dnp3 {},
+}
+  where 1 <= gates.size <= max_gates, "needs 1 to 64 gates",
+    rating.covers(lake.level_m) and rating.covers(lake.alarm_level_m),
+    "the lake's level and its alarm level must be within the rating table"
