@@ -1,0 +1,137 @@
+// DNP3's application layer: the headers of requests, of responses and of the objects in them.
+must not panic
+
+import cursor { Cursor }
+import ./transport
+
+const first_bit: u8 = 0x80
+const final_bit: u8 = 0x40
+const confirm_bit: u8 = 0x20
+const unsolicited_bit: u8 = 0x10
+const sequence_mask: u8 = 0x0f
+
+const response_function: u8 = 0x81
+const response_header_size = 4
+pub const max_objects_size = transport.max_fragment_size - response_header_size
+
+pub type Sequence = u8 where it < 16
+
+pub fn following(sequence: Sequence) -> Sequence { (sequence + 1) % 16 }
+
+// ## Requests
+
+pub type Function =
+  | confirm
+  | read
+  | write
+  | select
+  | operate
+  | direct_operate
+  | disable_unsolicited
+  | unanswered  // one that DNP3 never answers, such as a direct operate with no response
+  | unsupported
+
+table function_with(code: u8) -> Function {
+  0                                     => :confirm
+  1                                     => :read
+  2                                     => :write
+  3                                     => :select
+  4                                     => :operate
+  5                                     => :direct_operate
+  21                                    => :disable_unsolicited
+  6 or 8 or 10 or 12 or 33 or 129..=131 => :unanswered
+  else                                  => :unsupported
+}
+
+pub data Request { sequence: Sequence, function: Function, objects: List<u8> = [] }
+
+// Returns none for a fragment that should be ignored. A request has to fit in one fragment, and
+// nothing unsolicited is ever sent, so there's nothing of that kind to confirm.
+pub fn parse_request(fragment: [u8]) -> Request? {
+  [control, code, ..] = fragment else return none
+  if (control & (first_bit | final_bit | unsolicited_bit)) != (first_bit | final_bit) {
+    return none
+  }
+
+  Request {
+    sequence: control & sequence_mask,
+    function: function_with(code),
+    objects: fragment[2..],
+  }
+}
+
+// Why a request was refused, with its bit in the response's second byte of indications.
+pub table Problem      | bit: u8 {
+  unsupported_function | 0x01
+  unknown_object       | 0x02
+  bad_parameter        | 0x04
+}
+
+// Which objects a header is about. With `indexed`, each object follows an index of its own.
+pub type Range =
+  | all
+  | between(first: u16, last: u16)
+  | at_most(count: u16)
+  | indexed(count: u16, is_wide: Bool)
+
+pub data Header { group: u8, variation: u8, range: Range }
+
+pub fn read_header(edit input: Cursor) -> Header fails Problem {
+  {
+    group = input.u8()
+    variation = input.u8()
+    range: Range = match input.u8() {
+      0x00 => :between(input.u8(), input.u8())
+      0x01 => :between(input.le16(), input.le16())
+      0x06 => :all
+      0x07 => :at_most(input.u8())
+      0x08 => :at_most(input.le16())
+      0x17 => :indexed(input.u8(), false)
+      0x28 => :indexed(input.le16(), true)
+      else => fail Problem.bad_parameter
+    }
+
+    if range is :between(first, last) and first > last { fail Problem.bad_parameter }
+    Header { group, variation, range }
+  } catch cursor.Error(_) {
+    fail Problem.bad_parameter
+  }
+}
+
+// ## Responses
+
+pub type Objects = List<u8> where it.size <= max_objects_size
+
+// One fragment of a response, apart from the indications.
+pub data Reply {
+  sequence: Sequence,
+  objects: Objects = [],
+  problem: Problem? = none,
+  is_first: Bool = true,
+  is_final: Bool = true,
+  needs_confirm: Bool = false,
+}
+
+// The "internal indications", which every response has.
+pub data Indications { has_restarted: Bool }
+
+pub data Response { reply: Reply, indications: Indications }
+
+pub fn bit_if(condition: Bool, bit: u8) -> u8 {
+  if condition { bit } else { 0 }
+}
+
+pub fn Response.encode(self) -> List<u8> {
+  claim result.size <= transport.max_fragment_size
+
+  control = bit_if(@reply.is_first, first_bit)
+    | bit_if(@reply.is_final, final_bit)
+    | bit_if(@reply.needs_confirm, confirm_bit)
+    | @reply.sequence
+  state = bit_if(@indications.has_restarted, 0x80)
+  trouble = @reply.problem?.bit else 0
+
+  var fragment: List<u8> = [control, response_function, state, trouble]
+  fragment.extend(@reply.objects)
+  fragment
+}
