@@ -6,6 +6,7 @@ import net
 import settings
 import tasks
 import server/listener
+import ./outstation { Shared }
 import ./scenario { Scenario }
 import ./talk
 
@@ -18,13 +19,15 @@ data Options is cli.Cli {
 fn main() {
   Options { listen: address, scenario: file } = cli.read<Options>("spillway")
   exercise = settings.json_file<Scenario>(file.path())
-  has_listened = listener.serve(
-    address.host,
-    address.port,
-    talk.options,
-    port => Console.line("listening on {address.line_with_port(port)}"),
-    connection => talk.handle_connection(edit connection, exercise.dnp3),
-    talk.send_goodbye,
-  )
-  if not has_listened { tasks.quit(1) }
+  with Shared = outstation.share(exercise) {
+    has_listened = listener.serve(
+      address.host,
+      address.port,
+      talk.options,
+      port => Console.line("listening on {address.line_with_port(port)}"),
+      connection => talk.handle_connection(edit connection, exercise.dnp3),
+      talk.send_goodbye,
+    )
+    if not has_listened { tasks.quit(1) }
+  }
 }

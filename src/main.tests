@@ -1,7 +1,8 @@
 // These tests run the real main on a simulated network and clock.
-import server/scenarios { checkpoint, run_command, send_sigterm, write_bytes }
+import server/scenarios { checkpoint, close, run_command, send_sigterm, write_bytes }
 import ./hex
 import ./link { Frame }
+import ./master { Master }
 import ./samples
 
 fn with_server(scene: fn()) {
@@ -65,5 +66,27 @@ test "a mistake in the scenario is named, and the server doesn't start" with sce
     result = run_command("--listen 127.0.0.1:8090 --scenario dam.json")
     expect result.exit_code == 2
     expect result.stderr == "error: \"dam.json\":1: area_km2: must be more than 0\n"
+  })
+}
+
+const clear_restart = "02 50 01 00 07 07 00"
+
+test "each master has its own session, which outlasts its connection" with scenarios {
+  with_server(() => {
+    expect Master {}.ask("c0 {clear_restart}") == "c0 81 00 00"
+    expect Master { address: 2 }.ask("c0 15") == "c0 81 80 00"
+    close("a")
+    expect Master {}.ask("c1 15") == "c1 81 00 00"
+  })
+}
+
+test "once a master uses a newer connection, its older one is refused" with scenarios {
+  with_server(() => {
+    older = Master { connection: "older" }
+    newer = Master { connection: "newer" }
+    expect older.ask("c0 15") == "c0 81 80 00"
+    expect newer.ask("c0 15") == "c0 81 80 00"
+    expect older.ask("c1 {clear_restart}") == "closed"
+    expect newer.ask("c1 15") == "c1 81 80 00"
   })
 }

@@ -1,9 +1,12 @@
 // Handles one connection from a master.
 import net
+import shared_state
 import tasks
 import server/listener
+import ./application
 import ./channel { Channel }
 import ./link { Address, Frame }
+import ./outstation { Shared }
 import ./scenario { Dnp3 }
 
 pub const options: listener.Options = listener.Options {
@@ -19,13 +22,25 @@ pub fn handle_connection(edit connection: listener.Connection, dnp3: Dnp3) {
   connection.mark_idle()
   if connection.peek(link.start.size) != link.start { return }
 
+  id = shared_state.change(Shared, (station, _) => station.connect())
   var channels = Map.of(dnp3.masters, master => (master, Channel(dnp3.outstation, master)))
   loop {
     connection.mark_idle()
     frame = read_frame(edit connection)
     master = Address.of(frame.source) else continue
     edit channel = channels.get(master) else continue
-    connection.send(channel.receive(frame).reply)
+    received = channel.receive(frame)
+    connection.send(received.reply)
+
+    request = application.parse_request(received.fragment else continue) else continue
+    response = shared_state.change(
+      Shared,
+      (station, _) => station.handle(master, id, request),
+    ) catch outstation.Superseded(_) {
+      return
+    }
+
+    connection.send(channel.wrap((response else continue).encode()))
   }
 }
 

@@ -1,0 +1,49 @@
+// The state that all connections share: the dam, and a session for each master. A change runs on a
+// draft, so if it fails or panics, the state stays as it was and the other connections carry on.
+import shared_state { SharedState, Table, Visitor }
+import ./application { Request, Response }
+import ./link { Address }
+import ./plant { Plant }
+import ./scenario { Scenario }
+import ./session { ConnectionId, Session }
+
+pub shared port Shared = SharedState<Outstation>
+
+pub type Outstation {
+  pub readonly plant: Plant,
+  pub readonly sessions: Table<Address, Session>,
+  last_connection: ConnectionId = 0,
+}
+
+// The master has since used a newer connection.
+pub data Superseded {}
+
+pub fn Outstation.new(scenario: Scenario) -> Outstation {
+  var sessions = Table<Address, Session>()
+  for master in scenario.dnp3.masters { sessions.put(master, Session()) }
+
+  Outstation { plant: Plant(scenario), sessions }
+}
+
+fn Outstation.visit_tables(edit self, edit visitor: Visitor) { @sessions.visit(edit visitor) }
+
+pub fn share(scenario: Scenario) -> SharedState<Outstation> {
+  shared_state.new(Outstation(scenario), Outstation.visit_tables)
+}
+
+pub fn Outstation.connect(edit self) -> ConnectionId {
+  @last_connection += 1
+  @last_connection
+}
+
+// `master` has to be one of the scenario's.
+pub fn Outstation.handle(
+  edit self,
+  master: Address,
+  connection: ConnectionId,
+  request: Request,
+) -> Response? fails Superseded {
+  edit session = @sessions.at_to_edit(master)
+  if not session.attach(connection) { fail Superseded {} }
+  session.handle(request)
+}
