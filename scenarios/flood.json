@@ -15,5 +15,15 @@
       { "level_m": 108, "flows_m3s": [0, 118, 228, 330, 420] },
       { "level_m": 110, "flows_m3s": [0, 132, 258, 376, 485] }
     ]
-  }
+  },
+  "script": [
+    { "at_seconds": 60, "action": "inflow 400" },
+    { "at_seconds": 120, "action": "fault 2 jam" },
+    { "at_seconds": 240, "action": "inflow 900" },
+    { "at_seconds": 420, "action": "fault 1 sensor" },
+    { "at_seconds": 600, "action": "fault 3 power" },
+    { "at_seconds": 780, "action": "repair 3 power" },
+    { "at_seconds": 1200, "action": "repair 2 jam" },
+    { "at_seconds": 1800, "action": "inflow 250" }
+  ]
 }

@@ -16,11 +16,26 @@ pub type Speed = PercentPerMinute where it > 0, "must be more than 0"
 
 pub type Order = move_to(Opening) | stop
 
+pub type Fault =
+  | jam     // Orders are accepted, and then the hoist stalls.
+  | power   // The hoist has no power.
+  | local   // Someone at the gate has switched it to local control.
+  | sensor  // The opening's reading is stuck, though the gate still moves.
+
+pub type Refusal = in_local | no_power
+
 pub type Gate {
   pub readonly speed: Speed,
   pub readonly position: Position,
   pub readonly target: Position,
+  pub readonly is_jammed: Bool = false,
+  pub readonly has_stalled: Bool = false,
+  pub readonly has_power: Bool = true,
+  pub readonly is_local: Bool = false,
+  pub readonly stuck_reading: Opening? = none,
 }
+  // A gate that's out of the control room's hands isn't moving.
+  claim if @is_local or not @has_power { @position == @target }
 
 pub fn Gate.new(speed: Speed, opening: Opening) -> Gate {
   claim result.is_at_rest() and result.opening() == opening
@@ -36,26 +51,67 @@ pub fn Gate.percent_open(self) -> F64 { F64(@position) * 100.0 / F64(fully_open)
 
 pub fn Gate.is_at_rest(self) -> Bool { @position == @target }
 
-pub fn Gate.obey(edit self, order: Order) {
+pub fn Gate.refusal(self) -> Refusal? {
+  if @is_local { :in_local } else if not @has_power { :no_power } else { none }
+}
+
+pub fn Gate.obey(edit self, order: Order) fails Refusal {
+  claim fails == (old @is_local or not old @has_power)
   claim @position == old @position
-  claim match order {
-    :move_to(opening) => @target * 1000 == opening * fully_open
-    :stop => @target == @position
+  claim if succeeds {
+    match order {
+      :move_to(opening) => @target * 1000 == opening * fully_open
+      :stop => @target == @position
+    }
   }
 
+  if @refusal() is some(reason) { fail reason }
   @target = match order {
     :move_to(opening) => opening * units_per_tenth
     :stop => @position
   }
 }
 
-pub fn Gate.step(edit self) {
-  // A gate never moves away from its target or past it, so one that's at rest stays there.
-  claim min(old @position, old @target) <= @position <= max(old @position, old @target)
-  claim @target == old @target
+// Begins or ends a fault.
+pub fn Gate.set_fault(edit self, fault: Fault, is_present: Bool) {
+  claim @coasted_from(old self) and @position == old @position
 
-  // It moves at its full speed until it arrives.
-  claim (@position - old @position).abs() == min(@speed.units, (old @target - old @position).abs())
+  match fault {
+    :jam => {
+      @is_jammed = is_present
+      if not is_present { @has_stalled = false }
+    }
+    :power => @has_power = not is_present
+    :local => @is_local = is_present
+    :sensor => @stuck_reading = if is_present { @stuck_reading else @opening() } else { none }
+  }
+
+  // The order is forgotten, so that the gate doesn't surprise anyone by moving after a repair.
+  if @is_local or not @has_power { @target = @position }
+}
+
+// Whether this gate has only gone on toward the target that it had before, or stopped on the way.
+// So if it was at rest, it's still there.
+pub spec fn Gate.coasted_from(self, before: Gate) -> Bool {
+  min(before.position, before.target) <= @position <= max(before.position, before.target)
+    and (@target == before.target or @target == @position)
+}
+
+pub fn Gate.step(edit self) {
+  claim @coasted_from(old self)
+
+  // Unless it's jammed, it moves at its full speed until it arrives.
+  spec remaining = (old @target - old @position).abs()
+  claim if old @is_jammed {
+    @position == old @position
+  } else {
+    @target == old @target and (@position - old @position).abs() == min(@speed.units, remaining)
+  }
+
+  if @is_jammed and not @is_at_rest() {
+    @has_stalled = true
+    @target = @position
+  }
 
   distance = min(@speed.units, (@target - @position).abs())
   if @target > @position { @position += distance } else { @position -= distance }

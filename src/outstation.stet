@@ -2,9 +2,10 @@
 // draft, so if it fails or panics, the state stays as it was and the other connections carry on.
 import shared_state { SharedState, Table, Visitor }
 import ./application { Request, Response }
+import ./gate
 import ./link { Address }
 import ./plant { Plant }
-import ./scenario { Scenario }
+import ./scenario { Cue, Scenario }
 import ./session { ConnectionId, Session }
 
 pub shared port Shared = SharedState<Outstation>
@@ -12,6 +13,9 @@ pub shared port Shared = SharedState<Outstation>
 pub type Outstation {
   pub readonly plant: Plant,
   pub readonly sessions: Table<Address, Session>,
+  pub readonly elapsed: Duration = 0s,
+  script: Frozen<List<Cue>>,  // in order of time
+  cues_done: Size = 0,
   last_connection: ConnectionId = 0,
 }
 
@@ -22,13 +26,31 @@ pub fn Outstation.new(scenario: Scenario) -> Outstation {
   var sessions = Table<Address, Session>()
   for master in scenario.dnp3.masters { sessions.put(master, Session()) }
 
-  Outstation { plant: Plant(scenario), sessions }
+  script = Frozen.of(scenario.script.sorted_by(cue => cue.at_seconds))
+  var station = Outstation { plant: Plant(scenario), sessions, script }
+  station.follow_script()
+  station
 }
 
 fn Outstation.visit_tables(edit self, edit visitor: Visitor) { @sessions.visit(edit visitor) }
 
 pub fn share(scenario: Scenario) -> SharedState<Outstation> {
   shared_state.new(Outstation(scenario), Outstation.visit_tables)
+}
+
+pub fn Outstation.step(edit self) {
+  claim @plant.coasted_from(old @plant)
+
+  @plant.step()
+  @elapsed += gate.step_time
+  @follow_script()
+}
+
+fn Outstation.follow_script(edit self) {
+  while @script.get(@cues_done) is some(cue) and cue.time() <= @elapsed {
+    @plant.follow(cue.action) catch _ { panic("the script was checked as it was read") }
+    @cues_done += 1
+  }
 }
 
 pub fn Outstation.connect(edit self) -> ConnectionId {

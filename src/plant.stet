@@ -1,5 +1,6 @@
 // The simulated dam: a lake with vertical sides, a river that fills it and gates that drain it.
 import ./gate { Gate, Order }
+import ./instruction { Instruction, Misfit }
 import ./rating { Flow, Meters, Rating }
 import ./scenario { Area, Scenario }
 
@@ -35,7 +36,26 @@ pub fn Plant.is_overtopping(self) -> Bool { @level >= @rating.highest_level() }
 
 pub fn Plant.order(edit self, gate: Int, order: Order) { @gates[gate].obey(order) }
 
+pub spec fn Plant.coasted_from(self, before: Plant) -> Bool {
+  @gates.size == before.gates.size
+    and every i in 0..@gates.size { @gates[i].coasted_from(before.gates[i]) }
+}
+
+pub fn Plant.follow(edit self, instruction: Instruction) fails Misfit {
+  claim @coasted_from(old self)
+
+  if instruction.misfit_for(@gates.size, @rating) is some(misfit) { fail misfit }
+  match instruction {
+    :fault(number, fault) => @gates[number - 1].set_fault(fault, true)
+    :repair(number, fault) => @gates[number - 1].set_fault(fault, false)
+    :inflow(flow) => @inflow = flow
+    :level(level) => @level = level
+  }
+}
+
 pub fn Plant.step(edit self) {
+  claim @coasted_from(old self)
+
   gained = (@inflow - @outflow()) * gate.step_time.float_seconds()
   level = @level + gained / (@area * square_meters_per_km2)
 

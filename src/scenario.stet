@@ -1,6 +1,7 @@
 // The instructor's file, which describes the dam and the exercise. README.md lists its fields.
 import json { Json }
 import ./gate { Opening, Speed }
+import ./instruction { Instruction }
 import ./link { Address }
 import ./rating { Flow, Meters, Rating }
 
@@ -17,6 +18,14 @@ pub data GateSetup { percent_per_minute: Speed, open_percent: OpenPercent = 0 }
 
 pub fn GateSetup.opening(self) -> Opening { @open_percent.units }
 
+pub type Seconds = Decimal(1)
+pub type CueTime = Seconds where it >= 0
+
+// Something that happens by itself, at a time that's counted from the start of the exercise.
+pub data Cue { at_seconds: CueTime, action: Instruction }
+
+pub fn Cue.time(self) -> Duration { 100ms * @at_seconds.units }
+
 pub data Dnp3 { outstation: Address = 10, masters: List<Address> = [1] }
   where 1 <= masters.size <= max_masters, "needs 1 to 64 masters",
     Set.of(masters).size == masters.size and not masters.has(outstation),
@@ -26,8 +35,11 @@ pub data Scenario is Json {
   lake: Lake,
   gates: List<GateSetup>,
   rating: Rating,
+  script: List<Cue> = [],
   dnp3: Dnp3 = Dnp3 {},
 }
   where 1 <= gates.size <= max_gates, "needs 1 to 64 gates",
     rating.covers(lake.level_m) and rating.covers(lake.alarm_level_m),
-    "the lake's level and its alarm level must be within the rating table"
+    "the lake's level and its alarm level must be within the rating table",
+    script.all(cue => cue.action.misfit_for(gates.size, rating) is none),
+    "the script names a gate that doesn't exist, or a level outside the rating table"

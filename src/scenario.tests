@@ -24,3 +24,13 @@ test "each station needs an ordinary address of its own" {
   masters = each("[]", "[1, 1]", "[10]", "[65535]")
   expect samples.scenario("\"dnp3\": \{ \"masters\": {masters} }") fails json.Error { .. }
 }
+
+test "a script that couldn't be followed is refused" {
+  cue = each(
+    `{ "at_seconds": 1, "action": "fault 3 jam" }`,
+    `{ "at_seconds": 1, "action": "level 111" }`,
+    `{ "at_seconds": 1, "action": "open 1" }`,
+    `{ "at_seconds": -1, "action": "inflow 5" }`,
+  )
+  expect samples.scenario("\"script\": [{cue}]") fails json.Error { .. }
+}

@@ -1,0 +1,52 @@
+// What an instructor can do to the dam. None of it moves a gate.
+
+import ./gate { Fault }
+import ./rating { Flow, Meters, Rating }
+
+// Instructors count gates from 1.
+pub type GateNumber = Int where it >= 1
+
+pub type Instruction =
+  | fault(gate: GateNumber, fault: Fault)
+  | repair(gate: GateNumber, fault: Fault)
+  | inflow(Flow)
+  | level(Meters)
+
+pub Instruction is Shown, FromText {
+  misfit = "must be `fault GATE KIND`, `repair GATE KIND`, `inflow M3S` or `level METERS`"
+
+  fn text(self) -> Text {
+    match self {
+      :fault(number, fault) => "fault {number} {fault.name}"
+      :repair(number, fault) => "repair {number} {fault.name}"
+      :inflow(flow) => "inflow {flow}"
+      :level(level) => "level {level}"
+    }
+  }
+
+  fn read(text: Str) -> Instruction? {
+    match text.words().list() {
+      ["fault", number, kind] => :fault(try gate_number(number), try Fault.from_name(kind))
+      ["repair", number, kind] => :repair(try gate_number(number), try Fault.from_name(kind))
+      ["inflow", flow] => :inflow(try Flow.of(try flow.to_float()))
+      ["level", level] => :level(try Meters.of(try level.to_float()))
+      else => none
+    }
+  }
+}
+
+fn gate_number(word: Str) -> GateNumber? { GateNumber.of(try word.parse_digits(10)) }
+
+pub table Misfit      | message: Str {
+  no_such_gate        | "there's no such gate"
+  level_outside_table | "that level is outside the rating table"
+}
+
+// Returns why this instruction makes no sense for a dam, if it doesn't.
+pub fn Instruction.misfit_for(self, gate_count: Int, rating: Rating) -> Misfit? {
+  match self {
+    :fault(number, _) | :repair(number, _) if number > gate_count => :no_such_gate
+    :level(level) if not rating.covers(level) => :level_outside_table
+    else => none
+  }
+}

@@ -1,0 +1,24 @@
+import ./samples
+
+fn Outstation.run_for(edit self, time: Duration) {
+  for _ in 0..time / gate.step_time { @step() }
+}
+
+test "cues happen on time whatever their order in the file, and ties go in that order" {
+  script = `
+    "script": [
+      { "at_seconds": 900000000000000000, "action": "inflow 4" },
+      { "at_seconds": 2.5, "action": "inflow 3" },
+      { "at_seconds": 2.5, "action": "inflow 2" },
+      { "at_seconds": 0, "action": "inflow 1" }
+    ]
+    `
+  var station = Outstation(samples.scenario(script))
+  expect station.plant.inflow == 1.0
+  station.run_for(2.4s)
+  expect station.plant.inflow == 1.0
+  station.run_for(100ms)
+  expect station.plant.inflow == 2.0
+  station.run_for(1m)
+  expect station.plant.inflow == 2.0
+}
