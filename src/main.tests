@@ -90,3 +90,11 @@ test "once a master uses a newer connection, its older one is refused" with scen
     expect newer.ask("c1 15") == "c1 81 80 00"
   })
 }
+
+test "a request may come in several segments" with scenarios {
+  with_server(() => {
+    request = "c0 01" + " 1e 01 00 00 00".repeat(100)
+    expect Master {}.frames(request).size == 3
+    expect Master {}.ask(request) == "c0 81 80 00 1e 01 01 00 00 00 00 01 28 9a 01 00"
+  })
+}

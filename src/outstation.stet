@@ -67,5 +67,5 @@ pub fn Outstation.handle(
 ) -> Response? fails Superseded {
   edit session = @sessions.at_to_edit(master)
   if not session.attach(connection) { fail Superseded {} }
-  session.handle(request)
+  session.handle(request, @plant)
 }

@@ -15,7 +15,8 @@ data Reading { value: i32, is_online: Bool = true }
 // Returns every point, in order of kind and then of index.
 pub fn read_all(plant: Plant) -> List<Point> {
   binary_inputs = lake_contacts(plant) + plant.gates.flat_map(each_gate => gate_contacts(each_gate))
-  analog_inputs = lake_gauges(plant) + plant.gates.flat_map(each_gate => gate_gauges(plant, each_gate))
+  analog_inputs =
+    lake_gauges(plant) + plant.gates.flat_map(each_gate => gate_gauges(plant, each_gate))
   binary_outputs = List.filled(plant.gates.size * buttons.size, Reading { value: 0 })
   analog_outputs = plant.gates.map(each_gate => Reading { value: i32(each_gate.target_opening()) })
 
@@ -54,10 +55,15 @@ fn lake_gauges(plant: Plant) -> List<Reading> {
 
 fn gate_gauges(plant: Plant, of: Gate) -> List<Reading> {
   opening = of.stuck_reading else of.opening()
-  [Reading { value: i32(opening), is_online: of.stuck_reading is none }, flow(plant.flow_through(of))]
+  [
+    Reading { value: i32(opening), is_online: of.stuck_reading is none },
+    flow(plant.flow_through(of)),
+  ]
 }
 
-fn contact(is_on: Bool) -> Reading { Reading { value: if is_on { 1 } else { 0 } } }
+fn contact(is_on: Bool) -> Reading {
+  Reading { value: if is_on { 1 } else { 0 } }
+}
 
 fn flow(cubic_meters_a_second: F64) -> Reading {
   Reading { value: rounded(cubic_meters_a_second * 10.0) }

@@ -1,5 +1,9 @@
 // All that the outstation remembers about one master, which outlasts that master's connections.
-import ./application { Indications, Problem, Reply, Request, Response }
+import ./application { Indications, Problem, Reply, Request, Response, Sequence }
+import ./objects { Part }
+import ./plant { Plant }
+import ./points
+import ./reads
 
 // Writing these objects clears the restart indication: group 80, variation 1, bit 7, set to 0.
 const clear_restart: [u8] = [80, 1, 0x00, 7, 7, 0]
@@ -9,10 +13,14 @@ pub type ConnectionId = distinct Int
 
 data Exchange { request: Request, reply: Reply }
 
+// A fragment of a read's response that the master has yet to confirm, and the parts that follow it.
+data Transfer { sent: Reply, rest: List<Part> }
+
 pub type Session {
   pub readonly connection: ConnectionId? = none,
   has_restarted: Bool = true,
   last: Exchange? = none,
+  transfer: Transfer? = none,
 }
 
 pub fn Session.new() -> Session { Session {} }
@@ -22,30 +30,67 @@ pub fn Session.new() -> Session { Session {} }
 pub fn Session.attach(edit self, connection: ConnectionId) -> Bool {
   if @connection is some(current) and connection <= current { return connection == current }
   @connection = connection
+  @transfer = none
   true
 }
 
-pub fn Session.handle(edit self, request: Request) -> Response? {
-  if request.function is :confirm { return none }
-  if @last is some(last) and last.request == request { return @respond(last.reply) }
+pub fn Session.handle(edit self, request: Request, plant: Plant) -> Response? {
+  if request.function is :confirm { return @respond(try @confirm(request.sequence)) }
+  if @reply_to_repeat(request) is some(reply) { return @respond(reply) }
 
   @last = none
-  reply = try @carry_out(request)
+  @transfer = none
+  reply = try @carry_out(request, plant)
   @last = Exchange { request, reply }
   @respond(reply)
 }
 
-fn Session.carry_out(edit self, request: Request) -> Reply? {
+// Returns the earlier reply, if this request is a retransmission.
+fn Session.reply_to_repeat(self, request: Request) -> Reply? {
+  last = try @last
+  if last.request != request { return none }
+
+  // A read changes nothing, so it gets fresh values, unless the master may yet confirm the old
+  // ones.
+  if request.function is :read and @transfer?.sent != last.reply { return none }
+  last.reply
+}
+
+fn Session.carry_out(edit self, request: Request, plant: Plant) -> Reply? {
   sequence = request.sequence
   match request.function {
     :confirm | :unanswered => none
+    :read => {
+      answer = reads.answer(request.objects, points.read_all(plant))
+      @send_first_of(answer.parts, Reply { sequence, problem: answer.problem })
+    }
     :write => Reply { sequence, problem: @write(request.objects) }
     // Masters send this as they start up, and it's already so.
     :disable_unsolicited => Reply { sequence }
-    :read | :select | :operate | :direct_operate | :unsupported => {
+    :select | :operate | :direct_operate | :unsupported => {
       Reply { sequence, problem: :unsupported_function }
     }
   }
+}
+
+// Each fragment but the last has to be confirmed before the next is sent.
+fn Session.send_first_of(edit self, take parts: List<Part>, header: Reply) -> Reply {
+  part = parts.remove(0)
+  is_final = parts.is_empty()
+  reply = Reply { ..header, objects: part.objects, is_final, needs_confirm: not is_final }
+  if reply.needs_confirm { @transfer = Transfer { sent: reply, rest: parts } }
+  reply
+}
+
+// Returns the response's next fragment, if it has one.
+fn Session.confirm(edit self, sequence: Sequence) -> Reply? {
+  if @transfer?.sent.sequence != sequence { return none }
+  transfer = try @transfer.take()
+  if transfer.rest.is_empty() { return none }
+  @send_first_of(transfer.rest, Reply {
+    sequence: application.following(sequence),
+    is_first: false,
+  })
 }
 
 fn Session.write(edit self, objects: [u8]) -> Problem? {

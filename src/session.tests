@@ -1,26 +1,62 @@
 import ./hex
+import ./samples
+import ./scenario { GateSetup }
+
+type Bench { session: Session = Session(), plant: Plant = Plant(samples.scenario()) }
 
 // Returns the response in hex, or "" if there's none.
-fn Session.ask(edit self, fragment: Str) -> Text {
+fn Bench.ask(edit self, fragment: Str) -> Text {
   request = application.parse_request(hex.bytes(fragment)) else panic("that isn't a request")
-  hex.text((@handle(request) else return "").encode())
+  hex.text((@session.handle(request, @plant) else return "").encode())
 }
 
 test "a restart is indicated until the master clears it" {
-  var session = Session()
-  expect session.ask("c0 15 3c 02 06") == "c0 81 80 00"
-  expect session.ask("c1 02 50 01 00 07 07 01") == "c1 81 80 04"
-  expect session.ask("c2 02 50 01 00 04 04 00") == "c2 81 80 04"
-  expect session.ask("c3 02 50 01 00 07 07 00") == "c3 81 00 00"
+  var bench = Bench {}
+  expect bench.ask("c0 15 3c 02 06") == "c0 81 80 00"
+  expect bench.ask("c1 02 50 01 00 07 07 01") == "c1 81 80 04"
+  expect bench.ask("c2 02 50 01 00 04 04 00") == "c2 81 80 04"
+  expect bench.ask("c3 02 50 01 00 07 07 00") == "c3 81 00 00"
 }
 
 test "what's left out is refused: restarts, unsolicited responses, authentication and the time" {
-  var session = Session()
-  expect session.ask(each("c0 0d", "c0 14 3c 02 06", "c0 20")) == "c0 81 80 01"
-  expect session.ask("c1 02 32 01 07 01 00 00 00 00 00 00") == "c1 81 80 02"
+  var bench = Bench {}
+  expect bench.ask(each("c0 0d", "c0 14 3c 02 06", "c0 20")) == "c0 81 80 01"
+  expect bench.ask("c1 02 32 01 07 01 00 00 00 00 00 00") == "c1 81 80 02"
 }
 
 test "a confirmation, a response or a request for no response isn't answered" {
-  var session = Session()
-  expect session.ask(each("c0 00", "c0 06", "c0 81 00 00")) == ""
+  var bench = Bench {}
+  expect bench.ask(each("c0 00", "c0 06", "c0 81 00 00")) == ""
+}
+
+test "a read is answered with present values, even if it's a repeat" {
+  var bench = Bench {}
+  expect bench.ask("c0 01 1e 01 00 00 00") == "c0 81 80 00 1e 01 01 00 00 00 00 01 28 9a 01 00"
+  bench.plant.follow(:level(105.001))
+  expect bench.ask("c0 01 1e 01 00 00 00") == "c0 81 80 00 1e 01 01 00 00 00 00 01 29 9a 01 00"
+}
+
+const long_read = "01 3c 01 06 1e 02 06"
+
+fn bench_with_many_gates() -> Bench {
+  var many = samples.scenario()
+  many.gates = List.filled(64, GateSetup { percent_per_minute: 1 })
+  Bench { plant: Plant(many) }
+}
+
+test "a long response's next fragment waits for the right confirmation" {
+  var bench = bench_with_many_gates()
+  first = bench.ask("cf {long_read}")
+  expect first.starts_with("af 81 80 00 01 02")
+  expect bench.ask("cf {long_read}") == first
+  expect bench.ask("ce 00") == ""
+  expect bench.ask("cf 00").starts_with("40 81 80 00 1e 02")
+  expect bench.ask("cf 00") == ""
+}
+
+test "another request, or a new connection, ends a long response" {
+  var bench = bench_with_many_gates()
+  _ = bench.ask("c0 {long_read}")
+  if each(true, false) { _ = bench.ask("c1 15") } else { expect bench.session.attach(1) }
+  expect bench.ask("c0 00") == ""
 }
