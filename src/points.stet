@@ -4,69 +4,86 @@ import ./plant { Plant }
 
 pub type Kind = binary_input | binary_output | analog_input | analog_output
 
+// A master polls for events by class, and the first is the most urgent.
+pub type Class = one | two | three
+
+// What a point tells of, which decides when it has an event.
+pub table Role     | class: Class? {
+  alarm            | :one
+  status           | :two
+  level            | :three
+  flow             | :three
+  changing_opening | :three
+  steady_opening   | :three
+  output           | none
+}
+
 // A binary point's value is 0 or 1.
-pub data Point { kind: Kind, index: u16, value: i32, is_online: Bool = true }
+pub data Point { kind: Kind, index: u16, value: i32, is_online: Bool = true, role: Role = :output }
 
 // Each gate has a binary output for each of these, in this order.
 pub const buttons: [Order] = [:move_to(1000), :move_to(0), :stop]
 
-data Reading { value: i32, is_online: Bool = true }
+data Reading { role: Role, value: i32, is_online: Bool = true }
 
 // Returns every point, in order of kind and then of index.
 pub fn read_all(plant: Plant) -> List<Point> {
-  binary_inputs = lake_contacts(plant) + plant.gates.flat_map(each_gate => gate_contacts(each_gate))
-  analog_inputs =
-    lake_gauges(plant) + plant.gates.flat_map(each_gate => gate_gauges(plant, each_gate))
-  binary_outputs = List.filled(plant.gates.size * buttons.size, Reading { value: 0 })
-  analog_outputs = plant.gates.map(each_gate => Reading { value: i32(each_gate.target_opening()) })
+  contacts = lake_contacts(plant) + plant.gates.flat_map(it => gate_contacts(it))
+  gauges = lake_gauges(plant) + plant.gates.flat_map(it => gate_gauges(plant, it))
+  released = List.filled(plant.gates.size * buttons.size, Reading { role: :output, value: 0 })
+  targets = plant.gates.map(it => Reading { role: :output, value: i32(it.target_opening()) })
 
-  numbered(:binary_input, binary_inputs)
-    + numbered(:binary_output, binary_outputs)
-    + numbered(:analog_input, analog_inputs)
-    + numbered(:analog_output, analog_outputs)
+  numbered(:binary_input, contacts)
+    + numbered(:binary_output, released)
+    + numbered(:analog_input, gauges)
+    + numbered(:analog_output, targets)
 }
 
 fn numbered(kind: Kind, readings: [Reading]) -> List<Point> {
   List.filled_by(readings.size, i => {
-    Point { kind, index: u16(i), value: readings[i].value, is_online: readings[i].is_online }
+    Reading { role, value, is_online } = readings[i]
+    Point { kind, index: u16(i), value, is_online, role }
   })
 }
 
 fn lake_contacts(plant: Plant) -> List<Reading> {
-  [contact(plant.is_lake_high()), contact(plant.is_overtopping())]
+  [contact(:alarm, plant.is_lake_high()), contact(:alarm, plant.is_overtopping())]
 }
 
 fn gate_contacts(of: Gate) -> List<Reading> {
   [
-    contact(of.target > of.position),
-    contact(of.target < of.position),
-    contact(of.position == 0),
-    contact(of.position == gate.fully_open),
-    contact(of.has_stalled),
-    contact(not of.has_power),
-    contact(of.is_local),
-    contact(of.stuck_reading is not none),
+    contact(:status, of.target > of.position),
+    contact(:status, of.target < of.position),
+    contact(:status, of.position == 0),
+    contact(:status, of.position == gate.fully_open),
+    contact(:alarm, of.has_stalled),
+    contact(:alarm, not of.has_power),
+    contact(:alarm, of.is_local),
+    contact(:alarm, of.stuck_reading is not none),
   ]
 }
 
 fn lake_gauges(plant: Plant) -> List<Reading> {
-  [Reading { value: rounded(plant.level * 1000.0) }, flow(plant.inflow), flow(plant.outflow())]
+  level = Reading { role: :level, value: rounded(plant.level * 1000.0) }
+  [level, flow(plant.inflow), flow(plant.outflow())]
 }
 
 fn gate_gauges(plant: Plant, of: Gate) -> List<Reading> {
-  opening = of.stuck_reading else of.opening()
-  [
-    Reading { value: i32(opening), is_online: of.stuck_reading is none },
-    flow(plant.flow_through(of)),
-  ]
+  opening = Reading {
+    role: if of.is_at_rest() { :steady_opening } else { :changing_opening },
+    value: i32(of.stuck_reading else of.opening()),
+    is_online: of.stuck_reading is none,
+  }
+
+  [opening, flow(plant.flow_through(of))]
 }
 
-fn contact(is_on: Bool) -> Reading {
-  Reading { value: if is_on { 1 } else { 0 } }
+fn contact(role: Role, is_on: Bool) -> Reading {
+  Reading { role, value: if is_on { 1 } else { 0 } }
 }
 
 fn flow(cubic_meters_a_second: F64) -> Reading {
-  Reading { value: rounded(cubic_meters_a_second * 10.0) }
+  Reading { role: :flow, value: rounded(cubic_meters_a_second * 10.0) }
 }
 
 fn rounded(value: F64) -> i32 {

@@ -47,6 +47,7 @@ test "a failed sensor raises its alarm, and its reading is stuck and offline" {
   for _ in 0..100 { plant.step() }
 
   expect lit(plant) == [2, 9, 12]
-  expect read_all(plant).filter(point => not point.is_online)
-    == [Point { kind: :analog_input, index: 3, value: 0, is_online: false }]
+  expect read_all(plant).filter(point => not point.is_online) == [
+    Point { kind: :analog_input, index: 3, value: 0, is_online: false, role: :changing_opening },
+  ]
 }

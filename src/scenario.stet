@@ -8,8 +8,9 @@ import ./rating { Flow, Meters, Rating }
 pub const max_gates = 64
 pub const max_masters = 64
 
-pub type Percent = Decimal(1)
-pub type OpenPercent = Percent where 0 <= it <= 100
+pub type Tenths = Decimal(1)
+pub type Thousandths = Decimal(3)
+pub type OpenPercent = Tenths where 0 <= it <= 100
 pub type Area = F64 where it > 0.0, "must be more than 0"
 
 pub data Lake { area_km2: Area, level_m: Meters, alarm_level_m: Meters, inflow_m3s: Flow }
@@ -18,15 +19,29 @@ pub data GateSetup { percent_per_minute: Speed, open_percent: OpenPercent = 0 }
 
 pub fn GateSetup.opening(self) -> Opening { @open_percent.units }
 
-pub type Seconds = Decimal(1)
-pub type CueTime = Seconds where it >= 0
+pub type CueTime = Tenths where it >= 0
 
 // Something that happens by itself, at a time that's counted from the start of the exercise.
 pub data Cue { at_seconds: CueTime, action: Instruction }
 
 pub fn Cue.time(self) -> Duration { 100ms * @at_seconds.units }
 
-pub data Dnp3 { outstation: Address = 10, masters: List<Address> = [1] }
+// How far an analog input has to move from its last event to have another. Each has the same places
+// as its point.
+pub data Deadbands {
+  level_m: Thousandths = 0.01,
+  open_percent: OpenPercent = 1,
+  flow_m3s: Tenths = 1,
+} where level_m >= 0 and flow_m3s >= 0, "can't be negative"
+
+pub type QueueSize = Int where 1 <= it <= 10_000
+
+pub data Dnp3 {
+  outstation: Address = 10,
+  masters: List<Address> = [1],
+  event_queue_size: QueueSize = 1000,
+  deadbands: Deadbands = Deadbands {},
+}
   where 1 <= masters.size <= max_masters, "needs 1 to 64 masters",
     Set.of(masters).size == masters.size and not masters.has(outstation),
     "each station needs an address of its own"
