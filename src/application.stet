@@ -113,7 +113,11 @@ pub data Reply {
 }
 
 // The "internal indications", which every response has.
-pub data Indications { has_restarted: Bool }
+pub data Indications {
+  has_restarted: Bool = false,
+  has_overflowed: Bool = false,
+  has_events: [Bool; 3] = [false; 3],  // for classes 1 to 3
+}
 
 pub data Response { reply: Reply, indications: Indications }
 
@@ -129,7 +133,10 @@ pub fn Response.encode(self) -> List<u8> {
     | bit_if(@reply.needs_confirm, confirm_bit)
     | @reply.sequence
   state = bit_if(@indications.has_restarted, 0x80)
-  trouble = @reply.problem?.bit else 0
+    | bit_if(@indications.has_events[0], 0x02)
+    | bit_if(@indications.has_events[1], 0x04)
+    | bit_if(@indications.has_events[2], 0x08)
+  trouble = (@reply.problem?.bit else 0) | bit_if(@indications.has_overflowed, 0x08)
 
   var fragment: List<u8> = [control, response_function, state, trouble]
   fragment.extend(@reply.objects)

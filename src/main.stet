@@ -24,7 +24,7 @@ const max_catch_up = 1s
 fn run_exercise() {
   var due = Clock.monotonic() + gate.step_time
   while tasks.sleep(max(due - Clock.monotonic(), 0s)) is :woke {
-    shared_state.change(Shared, (station, _) => station.step())
+    shared_state.change(Shared, (station, _) => station.step(Clock.now()))
     due = max(due + gate.step_time, Clock.monotonic() - max_catch_up)
   }
 }

@@ -1,12 +1,12 @@
 // These tests run the real main on a simulated network and clock.
-import server/scenarios { checkpoint, close, run_command, send_sigterm, write_bytes }
+import server/scenarios { checkpoint, close, run_command, send_sigterm, wait, write_bytes }
 import ./hex
 import ./link { Frame }
 import ./master { Master }
 import ./samples
 
-fn with_server(scene: fn()) {
-  file = samples.scenario_json(`"dnp3": { "masters": [1, 2] }`)
+fn with_server(script: Str = "", scene: fn()) {
+  file = samples.scenario_json("\"dnp3\": \{ \"masters\": [1, 2] }, \"script\": [{script}]")
   scenarios.run(
     main,
     settings: ["--listen", "127.0.0.1:8090", "--scenario", "dam.json"],
@@ -96,5 +96,31 @@ test "a request may come in several segments" with scenarios {
     request = "c0 01" + " 1e 01 00 00 00".repeat(100)
     expect Master {}.frames(request).size == 3
     expect Master {}.ask(request) == "c0 81 80 00 1e 01 01 00 00 00 00 01 28 9a 01 00"
+  })
+}
+
+// Polls for binary events without their times.
+const poll = "01 02 01 06"
+
+test "events wait for each master, across reconnects, until it confirms them" with scenarios {
+  script = `
+    { "at_seconds": 5, "action": "fault 1 power" },
+    { "at_seconds": 10, "action": "repair 1 power" }
+    `
+  with_server(script, () => {
+    master = Master {}
+    expect master.ask("c0 {poll}") == "c0 81 80 00"
+    wait(6s)
+    expect master.ask("c1 {poll}") == "e1 81 80 00 02 01 28 01 00 07 00 81"
+    close("a")
+    wait(6s)
+
+    // This connection wasn't sent that response, so it can't confirm it.
+    expect master.ask("c1 00") == ""
+    both = "02 01 28 02 00 07 00 81 07 00 01"
+    expect master.ask("c2 {poll}") == "e2 81 80 00 {both}"
+    expect master.ask("c2 00") == ""
+    expect master.ask("c3 {poll}") == "c3 81 80 00"
+    expect Master { connection: "b", address: 2 }.ask("c0 {poll}") == "e0 81 80 00 {both}"
   })
 }

@@ -5,8 +5,10 @@ import ./application { Request, Response }
 import ./gate
 import ./link { Address }
 import ./plant { Plant }
+import ./points
 import ./scenario { Cue, Scenario }
 import ./session { ConnectionId, Session }
+import ./watcher { Watcher }
 
 pub shared port Shared = SharedState<Outstation>
 
@@ -14,6 +16,7 @@ pub type Outstation {
   pub readonly plant: Plant,
   pub readonly sessions: Table<Address, Session>,
   pub readonly elapsed: Duration = 0s,
+  watcher: Watcher,
   script: Frozen<List<Cue>>,  // in order of time
   cues_done: Size = 0,
   last_connection: ConnectionId = 0,
@@ -24,10 +27,12 @@ pub data Superseded {}
 
 pub fn Outstation.new(scenario: Scenario) -> Outstation {
   var sessions = Table<Address, Session>()
-  for master in scenario.dnp3.masters { sessions.put(master, Session()) }
+  for master in scenario.dnp3.masters { sessions.put(master, Session(scenario.dnp3)) }
 
   script = Frozen.of(scenario.script.sorted_by(cue => cue.at_seconds))
-  var station = Outstation { plant: Plant(scenario), sessions, script }
+  dam = Plant(scenario)
+  watcher = Watcher(scenario.dnp3.deadbands, points.read_all(dam))
+  var station = Outstation { plant: dam, sessions, watcher, script }
   station.follow_script()
   station
 }
@@ -38,12 +43,24 @@ pub fn share(scenario: Scenario) -> SharedState<Outstation> {
   shared_state.new(Outstation(scenario), Outstation.visit_tables)
 }
 
-pub fn Outstation.step(edit self) {
+pub fn Outstation.step(edit self, time: Moment) {
   claim @plant.coasted_from(old @plant)
 
   @plant.step()
   @elapsed += gate.step_time
   @follow_script()
+  @record_changes(time)
+}
+
+// Call this after anything that changes the plant.
+fn Outstation.record_changes(edit self, time: Moment) {
+  changes = @watcher.scan(points.read_all(@plant), time)
+  if changes.is_empty() { return }
+
+  for master in @sessions.keys() {
+    edit session = @sessions.at_to_edit(master)
+    for change in changes { session.record(change) }
+  }
 }
 
 fn Outstation.follow_script(edit self) {

@@ -1,7 +1,7 @@
 import ./samples
 
 fn Outstation.run_for(edit self, time: Duration) {
-  for _ in 0..time / gate.step_time { @step() }
+  for _ in 0..time / gate.step_time { @step(Moment.epoch() + @elapsed + gate.step_time) }
 }
 
 test "cues happen on time whatever their order in the file, and ties go in that order" {
@@ -21,4 +21,13 @@ test "cues happen on time whatever their order in the file, and ties go in that 
   expect station.plant.inflow == 2.0
   station.run_for(1m)
   expect station.plant.inflow == 2.0
+}
+
+test "a change is queued with its time" {
+  script = `"script": [{ "at_seconds": 2, "action": "fault 2 power" }]`
+  var station = Outstation(samples.scenario(script))
+  station.run_for(5s)
+  [event] = station.sessions.at(1).queue.events else panic("there should be one event")
+  expect event.change.class == :one and event.change.time == Moment.epoch() + 2s
+  expect event.change.point.index == 15 and event.change.point.value == 1
 }

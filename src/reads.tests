@@ -7,7 +7,7 @@ const present: [Point] = [
 ]
 
 fn ask(request: Str) -> (Text, Problem?) {
-  Answer { parts, problem } = answer(hex.bytes(request), present)
+  Answer { parts, problem } = answer(hex.bytes(request), present, [])
   (parts.map(part => hex.text(part.objects)).join(" | "), problem)
 }
 
@@ -29,3 +29,37 @@ test "what exists is sent, and what doesn't is reported" {
 test "a request that can't be parsed gets nothing" {
   expect ask(each("01 00 06 1e", "01 00 06 1e 01 17 01 00", "3c 01 07 01")) == ("", :bad_parameter)
 }
+
+fn queued() -> List<Event> {
+  classes: [Class] = [:three, :one, :two, :three, :one]
+  List.filled_by(classes.size, id => {
+    point = present[if classes[id] is :three { 1 } else { 0 }]
+    Event { id, change: Change { class: classes[id], point, time: Moment.epoch() } }
+  })
+}
+
+fn event_ids(request: Str) -> List<Int> {
+  answer(hex.bytes(request), present, queued()).parts[0].event_ids.keys()
+}
+
+test "events come in the order that they happened, whatever order the request has" {
+  expect event_ids("3c 02 06 3c 03 06 3c 04 06") == [0, 1, 2, 3, 4]
+  expect event_ids("02 00 06 20 00 06 3c 02 06") == [0, 1, 2, 3, 4]
+}
+
+test "a poll gets the oldest events of the class or the kind that it names" {
+  expect event_ids("3c 01 06") == []
+  expect event_ids("3c 02 06") == [1, 4]
+  expect event_ids("3c 03 06") == [2]
+  expect event_ids("3c 04 07 01") == [0]
+  expect event_ids("02 01 08 02 00") == [1, 2]
+  expect event_ids("3c 02 07 00") == []
+}
+
+test "events come before present values" {
+  parts = answer(hex.bytes("1e 04 07 01 20 02 07 01"), present, queued()).parts
+  expect hex.text(parts[0].objects) == "20 02 28 01 00 00 00 01 05 00 1e 04 01 00 00 00 00 05 00"
+}
+
+expect ask("3c 02 00 00 01") == ("", :bad_parameter)
+expect ask("3c 00 06") == ("", :unknown_object)

@@ -1,9 +1,11 @@
 // All that the outstation remembers about one master, which outlasts that master's connections.
 import ./application { Indications, Problem, Reply, Request, Response, Sequence }
+import ./events { Change, EventId, EventQueue }
 import ./objects { Part }
 import ./plant { Plant }
 import ./points
 import ./reads
+import ./scenario { Dnp3 }
 
 // Writing these objects clears the restart indication: group 80, variation 1, bit 7, set to 0.
 const clear_restart: [u8] = [80, 1, 0x00, 7, 7, 0]
@@ -14,16 +16,19 @@ pub type ConnectionId = distinct Int
 data Exchange { request: Request, reply: Reply }
 
 // A fragment of a read's response that the master has yet to confirm, and the parts that follow it.
-data Transfer { sent: Reply, rest: List<Part> }
+data Transfer { sent: Reply, event_ids: Set<EventId>, rest: List<Part> }
 
 pub type Session {
+  pub readonly queue: EventQueue,
   pub readonly connection: ConnectionId? = none,
   has_restarted: Bool = true,
   last: Exchange? = none,
   transfer: Transfer? = none,
 }
 
-pub fn Session.new() -> Session { Session {} }
+pub fn Session.new(dnp3: Dnp3) -> Session { Session { queue: EventQueue(dnp3.event_queue_size) } }
+
+pub fn Session.record(edit self, change: Change) { @queue.add(change) }
 
 // Moves the session to this connection, unless it's already on a newer one. A request that was
 // held up on an abandoned connection could otherwise act long after the master gave up on it.
@@ -61,7 +66,7 @@ fn Session.carry_out(edit self, request: Request, plant: Plant) -> Reply? {
   match request.function {
     :confirm | :unanswered => none
     :read => {
-      answer = reads.answer(request.objects, points.read_all(plant))
+      answer = reads.answer(request.objects, points.read_all(plant), @queue.events)
       @send_first_of(answer.parts, Reply { sequence, problem: answer.problem })
     }
     :write => Reply { sequence, problem: @write(request.objects) }
@@ -73,12 +78,16 @@ fn Session.carry_out(edit self, request: Request, plant: Plant) -> Reply? {
   }
 }
 
-// Each fragment but the last has to be confirmed before the next is sent.
 fn Session.send_first_of(edit self, take parts: List<Part>, header: Reply) -> Reply {
   part = parts.remove(0)
   is_final = parts.is_empty()
-  reply = Reply { ..header, objects: part.objects, is_final, needs_confirm: not is_final }
-  if reply.needs_confirm { @transfer = Transfer { sent: reply, rest: parts } }
+  needs_confirm = not is_final or not part.event_ids.is_empty() or @queue.has_overflowed()
+  reply = Reply { ..header, objects: part.objects, is_final, needs_confirm }
+  if needs_confirm {
+    @queue.announce()
+    @transfer = Transfer { sent: reply, event_ids: part.event_ids, rest: parts }
+  }
+
   reply
 }
 
@@ -86,6 +95,7 @@ fn Session.send_first_of(edit self, take parts: List<Part>, header: Reply) -> Re
 fn Session.confirm(edit self, sequence: Sequence) -> Reply? {
   if @transfer?.sent.sequence != sequence { return none }
   transfer = try @transfer.take()
+  @queue.confirm(transfer.event_ids)
   if transfer.rest.is_empty() { return none }
   @send_first_of(transfer.rest, Reply {
     sequence: application.following(sequence),
@@ -101,5 +111,18 @@ fn Session.write(edit self, objects: [u8]) -> Problem? {
 }
 
 fn Session.respond(self, reply: Reply) -> Response {
-  Response { reply, indications: Indications { has_restarted: @has_restarted } }
+  claim result.reply == reply and result.indications.has_overflowed == @queue.has_overflowed()
+
+  // A master polls again if there are events, so those that this fragment carries don't count.
+  var has_events = [false; 3]
+  for event in @queue.events {
+    is_carried = @transfer is some(transfer) and transfer.event_ids.has(event.id)
+    if not is_carried { has_events[Int(event.change.class)] = true }
+  }
+
+  has_overflowed = @queue.has_overflowed()
+  Response {
+    reply,
+    indications: Indications { has_restarted: @has_restarted, has_overflowed, has_events },
+  }
 }

@@ -1,8 +1,12 @@
 import ./hex
 import ./samples
+import ./points { Point }
 import ./scenario { GateSetup }
 
-type Bench { session: Session = Session(), plant: Plant = Plant(samples.scenario()) }
+type Bench {
+  session: Session = Session(Dnp3 { event_queue_size: 2 }),
+  plant: Plant = Plant(samples.scenario()),
+}
 
 // Returns the response in hex, or "" if there's none.
 fn Bench.ask(edit self, fragment: Str) -> Text {
@@ -59,4 +63,48 @@ test "another request, or a new connection, ends a long response" {
   _ = bench.ask("c0 {long_read}")
   if each(true, false) { _ = bench.ask("c1 15") } else { expect bench.session.attach(1) }
   expect bench.ask("c0 00") == ""
+}
+
+// ## Events
+
+// Polls for binary events without their times.
+const poll = "01 02 01 06"
+
+fn Bench.raise_alarm(edit self, index: u16) {
+  point = Point { kind: :binary_input, index, value: 1 }
+  @session.record(Change { class: :one, point, time: Moment.epoch() })
+}
+
+test "an event is sent until it's confirmed, with the right sequence number" {
+  var bench = Bench {}
+  bench.raise_alarm(7)
+  expect bench.ask("c0 15") == "c0 81 82 00"
+  expect bench.ask("c1 {poll}") == "e1 81 80 00 02 01 28 01 00 07 00 81"
+  expect bench.ask("c2 00") == ""
+  expect bench.ask("c2 {poll}") == "e2 81 80 00 02 01 28 01 00 07 00 81"
+  expect bench.ask("c2 00") == ""
+  expect bench.ask("c3 {poll}") == "c3 81 80 00"
+}
+
+test "a repeated poll gets the same events, since the master may confirm either copy" {
+  var bench = Bench {}
+  bench.raise_alarm(7)
+  expect bench.ask("c0 {poll}") == "e0 81 80 00 02 01 28 01 00 07 00 81"
+  bench.raise_alarm(8)
+  expect bench.ask("c0 {poll}") == "e0 81 82 00 02 01 28 01 00 07 00 81"
+  expect bench.ask("c0 00") == "" and bench.ask("c0 00") == ""
+  expect bench.ask("c1 {poll}") == "e1 81 80 00 02 01 28 01 00 08 00 81"
+}
+
+test "an overflow just before a confirmation is reported, even with no events left" {
+  var bench = Bench {}
+  bench.raise_alarm(7)
+  bench.raise_alarm(8)
+  expect bench.ask("c0 {poll}") == "e0 81 80 00 02 01 28 02 00 07 00 81 08 00 81"
+  bench.raise_alarm(9)
+  expect bench.ask("c0 00") == ""
+  expect bench.ask("c1 15") == "c1 81 80 08"
+  expect bench.ask("c2 {poll}") == "e2 81 80 08"
+  expect bench.ask("c2 00") == ""
+  expect bench.ask("c3 {poll}") == "c3 81 80 00"
 }
