@@ -1,5 +1,8 @@
 // These tests run the real main on a simulated network and clock.
-import server/scenarios { checkpoint, close, run_command, send_sigterm, wait, write_bytes }
+import tasks
+import server/scenarios {
+  checkpoint, close, move_clock, run_command, send_sigterm, wait, write_bytes,
+}
 import ./hex
 import ./link { Frame }
 import ./master { Master }
@@ -122,5 +125,56 @@ test "events wait for each master, across reconnects, until it confirms them" wi
     expect master.ask("c2 00") == ""
     expect master.ask("c3 {poll}") == "c3 81 80 00"
     expect Master { connection: "b", address: 2 }.ask("c0 {poll}") == "e0 81 80 00 {both}"
+  })
+}
+
+// Sends the first gate to 5%. It lacks its last byte, which is the status.
+const open_a_little = "29 02 17 01 00 32 00"
+const read_opening = "01 1e 04 00 03 03"
+
+test "a gate obeys the master that selected it, in real time" with scenarios {
+  with_server(() => {
+    trainee = Master {}
+    other = Master { connection: "b", address: 2 }
+    expect trainee.ask("c0 03 {open_a_little} 00").ends_with("{open_a_little} 00")
+    expect other.ask("c1 04 {open_a_little} 00").ends_with("{open_a_little} 02")
+    expect other.ask("c2 {read_opening}") == "c2 81 80 00 1e 04 01 03 00 03 00 00 00"
+    expect trainee.ask("c1 04 {open_a_little} 00") == "c1 81 80 00 {open_a_little} 00"
+
+    wait(4s)
+    expect other.ask("c3 {poll}") == "e3 81 88 00 02 01 28 02 00 02 00 81 04 00 01"
+    wait(1s)
+    expect other.ask("c4 {poll}") == "e4 81 88 00 02 01 28 03 00 02 00 81 04 00 01 02 00 01"
+    expect other.ask("c5 {read_opening}") == "c5 81 8c 00 1e 04 01 03 00 03 00 32 00"
+  })
+}
+
+test "setting the clock back doesn't keep a selection alive" with scenarios {
+  with_server(() => {
+    _ = Master {}.ask("c0 03 {open_a_little} 00")
+    move_clock(-1h)
+    wait(10s)
+    expect Master {}.ask("c1 04 {open_a_little} 00") == "c1 81 80 00 {open_a_little} 01"
+  })
+}
+
+test "a damaged operate does nothing, and its retransmission works" with scenarios {
+  with_server(() => {
+    _ = Master {}.ask("c0 03 {open_a_little} 00")
+    var damaged = copy Master {}.frames("c1 04 {open_a_little} 00")[0]
+    damaged[18] ^= 0x40
+    expect Master {}.send(damaged) == ""
+    expect Master {}.ask("c1 04 {open_a_little} 00") == "c1 81 80 00 {open_a_little} 00"
+  })
+}
+
+test "when three connections operate at once, only the one that selected succeeds" with scenarios {
+  with_server(() => {
+    masters = [Master { connection: "old" }, Master {}, Master { connection: "b", address: 2 }]
+    for master in masters[..2] { _ = master.ask("c0 03 {open_a_little} 00") }
+
+    replies = simulate(only: [], () => tasks.map(masters, it => it.ask("c1 04 {open_a_little} 00")))
+    expect replies[0] == "closed"
+    expect replies[1].ends_with("{open_a_little} 00") and replies[2].ends_with("{open_a_little} 02")
   })
 }

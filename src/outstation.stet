@@ -75,14 +75,19 @@ pub fn Outstation.connect(edit self) -> ConnectionId {
   @last_connection
 }
 
-// `master` has to be one of the scenario's.
+// `master` has to be one of the scenario's. Selections expire by `now`, so that setting the
+// machine's clock can't revive one, and events are stamped with `time`.
 pub fn Outstation.handle(
   edit self,
   master: Address,
   connection: ConnectionId,
   request: Request,
+  now: MonotonicTime,
+  time: Moment,
 ) -> Response? fails Superseded {
   edit session = @sessions.at_to_edit(master)
   if not session.attach(connection) { fail Superseded {} }
-  session.handle(request, @plant)
+  response = session.handle(request, edit @plant, now)
+  if request.function is :operate { @record_changes(time) }
+  response
 }

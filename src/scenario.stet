@@ -34,17 +34,21 @@ pub data Deadbands {
   flow_m3s: Tenths = 1,
 } where level_m >= 0 and flow_m3s >= 0, "can't be negative"
 
+pub type Timeout = Tenths where it > 0, "must be more than 0"
 pub type QueueSize = Int where 1 <= it <= 10_000
 
 pub data Dnp3 {
   outstation: Address = 10,
   masters: List<Address> = [1],
+  select_timeout_seconds: Timeout = 10,
   event_queue_size: QueueSize = 1000,
   deadbands: Deadbands = Deadbands {},
 }
   where 1 <= masters.size <= max_masters, "needs 1 to 64 masters",
     Set.of(masters).size == masters.size and not masters.has(outstation),
     "each station needs an address of its own"
+
+pub fn Dnp3.select_timeout(self) -> Duration { 100ms * @select_timeout_seconds.units }
 
 pub data Scenario is Json {
   lake: Lake,

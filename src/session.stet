@@ -1,6 +1,8 @@
 // All that the outstation remembers about one master, which outlasts that master's connections.
 import ./application { Indications, Problem, Reply, Request, Response, Sequence }
+import ./controls { Control, Status }
 import ./events { Change, EventId, EventQueue }
+import ./gate { Refusal }
 import ./objects { Part }
 import ./plant { Plant }
 import ./points
@@ -15,18 +17,25 @@ pub type ConnectionId = distinct Int
 
 data Exchange { request: Request, reply: Reply }
 
+// A select request whose controls were all accepted.
+pub data Selection { request: Request, made_at: MonotonicTime }
+
 // A fragment of a read's response that the master has yet to confirm, and the parts that follow it.
 data Transfer { sent: Reply, event_ids: Set<EventId>, rest: List<Part> }
 
 pub type Session {
   pub readonly queue: EventQueue,
   pub readonly connection: ConnectionId? = none,
+  pub readonly selection: Selection? = none,
+  select_timeout: Duration,
   has_restarted: Bool = true,
   last: Exchange? = none,
   transfer: Transfer? = none,
 }
 
-pub fn Session.new(dnp3: Dnp3) -> Session { Session { queue: EventQueue(dnp3.event_queue_size) } }
+pub fn Session.new(dnp3: Dnp3) -> Session {
+  Session { queue: EventQueue(dnp3.event_queue_size), select_timeout: dnp3.select_timeout() }
+}
 
 pub fn Session.record(edit self, change: Change) { @queue.add(change) }
 
@@ -36,16 +45,28 @@ pub fn Session.attach(edit self, connection: ConnectionId) -> Bool {
   if @connection is some(current) and connection <= current { return connection == current }
   @connection = connection
   @transfer = none
+
+  // Someone else may be at the new connection, so it has to select for itself. An operate request's
+  // reply is kept, for a master that lost its connection before it heard whether the gate obeyed.
+  @selection = none
+  if @last?.request.function == :select { @last = none }
   true
 }
 
-pub fn Session.handle(edit self, request: Request, plant: Plant) -> Response? {
+pub fn Session.handle(
+  edit self,
+  request: Request,
+  edit plant: Plant,
+  now: MonotonicTime,
+) -> Response? {
   if request.function is :confirm { return @respond(try @confirm(request.sequence)) }
   if @reply_to_repeat(request) is some(reply) { return @respond(reply) }
 
+  // A new request ends whatever the one before it began.
   @last = none
   @transfer = none
-  reply = try @carry_out(request, plant)
+  selection = @selection.take()
+  reply = try @carry_out(request, selection, edit plant, now)
   @last = Exchange { request, reply }
   @respond(reply)
 }
@@ -61,7 +82,13 @@ fn Session.reply_to_repeat(self, request: Request) -> Reply? {
   last.reply
 }
 
-fn Session.carry_out(edit self, request: Request, plant: Plant) -> Reply? {
+fn Session.carry_out(
+  edit self,
+  request: Request,
+  selection: Selection?,
+  edit plant: Plant,
+  now: MonotonicTime,
+) -> Reply? {
   sequence = request.sequence
   match request.function {
     :confirm | :unanswered => none
@@ -72,11 +99,70 @@ fn Session.carry_out(edit self, request: Request, plant: Plant) -> Reply? {
     :write => Reply { sequence, problem: @write(request.objects) }
     // Masters send this as they start up, and it's already so.
     :disable_unsolicited => Reply { sequence }
-    :select | :operate | :direct_operate | :unsupported => {
-      Reply { sequence, problem: :unsupported_function }
+    :select => @select(request, plant, now)
+    :operate => match @objection_to(request, selection, now) {
+      some(status) => echo(request, plant.gates.size, _ => status)
+      none => echo(request, plant.gates.size, control => operate(edit plant, control))
     }
+    :direct_operate => echo(request, plant.gates.size, _ => :not_supported)
+    :unsupported => Reply { sequence, problem: :unsupported_function }
   }
 }
+
+// ## Select before operate
+
+fn Session.select(edit self, request: Request, plant: Plant, now: MonotonicTime) -> Reply {
+  var is_accepted = true
+  reply = echo(request, plant.gates.size, control => {
+    status = match control {
+      :order(number, _) => status_for(plant.gates[number].refusal())
+      :refused(why) => why
+    }
+
+    if status is not :success { is_accepted = false }
+    status
+  })
+
+  if is_accepted and reply.problem is none { @selection = Selection { request, made_at: now } }
+  reply
+}
+
+fn Session.objection_to(
+  self,
+  request: Request,
+  selection: Selection?,
+  now: MonotonicTime,
+) -> Status? {
+  Selection { request: selected, made_at } = selection else return :no_select
+  if request.sequence != application.following(selected.sequence) { return :no_select }
+  if request.objects != selected.objects { return :no_select }
+  if now - made_at >= @select_timeout { return :timeout }
+  none
+}
+
+// A fault may have begun since the selection, so the gate can still refuse.
+fn operate(edit plant: Plant, control: Control) -> Status {
+  :order(number, order) = control else panic("a refused control can't be selected")
+  plant.order(number, order) catch refusal { return status_for(refusal) }
+  :success
+}
+
+table status_for(refusal: Refusal?) -> Status {
+  none            => :success
+  some(:in_local) => :local
+  some(:no_power) => :hardware_error
+}
+
+fn echo(request: Request, gate_count: Size, decide: fn(Control) -> Status) -> Reply {
+  sequence = request.sequence
+  echoed = controls.echo(request.objects, gate_count, decide) catch problem {
+    return Reply { sequence, problem }
+  }
+
+  Reply { sequence, objects: echoed }
+}
+
+// ## Reads and confirmations
 
 fn Session.send_first_of(edit self, take parts: List<Part>, header: Reply) -> Reply {
   part = parts.remove(0)
@@ -102,6 +188,8 @@ fn Session.confirm(edit self, sequence: Sequence) -> Reply? {
     is_first: false,
   })
 }
+
+// ## Indications
 
 fn Session.write(edit self, objects: [u8]) -> Problem? {
   if not objects.starts_with(clear_restart[..2]) { return :unknown_object }

@@ -35,7 +35,7 @@ pub fn handle_connection(edit connection: listener.Connection, dnp3: Dnp3) {
     request = application.parse_request(received.fragment else continue) else continue
     response = shared_state.change(
       Shared,
-      (station, _) => station.handle(master, id, request),
+      (station, _) => station.handle(master, id, request, Clock.monotonic(), Clock.now()),
     ) catch outstation.Superseded(_) {
       return
     }
