@@ -51,6 +51,15 @@ pub fn Gate.percent_open(self) -> F64 { F64(@position) * 100.0 / F64(fully_open)
 
 pub fn Gate.is_at_rest(self) -> Bool { @position == @target }
 
+pub fn Gate.has_fault(self, fault: Fault) -> Bool {
+  match fault {
+    :jam => @is_jammed
+    :power => not @has_power
+    :local => @is_local
+    :sensor => @stuck_reading is not none
+  }
+}
+
 pub fn Gate.refusal(self) -> Refusal? {
   if @is_local { :in_local } else if not @has_power { :no_power } else { none }
 }

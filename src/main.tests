@@ -1,7 +1,7 @@
 // These tests run the real main on a simulated network and clock.
 import tasks
 import server/scenarios {
-  checkpoint, close, move_clock, run_command, send_sigterm, wait, write_bytes,
+  checkpoint, close, connect_to, move_clock, run_command, send_sigterm, wait, write_bytes,
 }
 import ./hex
 import ./link { Frame }
@@ -176,5 +176,77 @@ test "when three connections operate at once, only the one that selected succeed
     replies = simulate(only: [], () => tasks.map(masters, it => it.ask("c1 04 {open_a_little} 00")))
     expect replies[0] == "closed"
     expect replies[1].ends_with("{open_a_little} 00") and replies[2].ends_with("{open_a_little} 02")
+  })
+}
+
+// ## The instructor's console
+
+const token = "0123456789abcdef0123456789abcdef"
+
+fn with_console(scene: fn()) {
+  flags = "--listen 127.0.0.1:8090 --console 127.0.0.1:9000 --scenario dam.json"
+  scenarios.run(
+    main,
+    settings: "INSTRUCTOR_TOKEN={token} {flags}".words().list(),
+    files: [("dam.json", samples.scenario_json())],
+    () => {
+      connect_to("instructor", 9000)
+      scene()
+    },
+  )
+}
+
+fn type_line(line: Str) -> Text { send("instructor", "{line}\n").utf8_lossy() }
+
+test "the console does nothing for someone without the token" with scenarios {
+  with_console(() => {
+    reply = write_bytes("instructor", "{each("", "guess", "fault 1 power")}\nfault 1 power\n", 5s)
+    expect reply.bytes() == "error: wrong token\n" and reply.is_closed()
+    expect Master {}.ask("c0 {poll}") == "c0 81 80 00"
+  })
+}
+
+test "even the briefest fault reaches the trainee as events" with scenarios {
+  with_console(() => {
+    expect type_line("{token}\nfault 1 local\nrepair 1 local") == "ok\nok\nok\n"
+    expect Master {}.ask("c0 {poll}") == "e0 81 80 00 02 01 28 02 00 08 00 81 08 00 01"
+  })
+}
+
+test "the status shows what the instructor and the trainee have done" with scenarios {
+  with_console(() => {
+    expect type_line("{token}\r\nlevel 106\ninflow 12.5\nfault 2 jam") == "ok\n".repeat(4)
+    _ = Master {}.ask("c0 03 {open_a_little} 00")
+    _ = Master {}.ask("c1 04 {open_a_little} 00")
+    expect type_line("status").contains("moving to 5.0%")
+    wait(10s)
+
+    // The level and the inflow have an event each, the contacts 3, the opening 5 and two flows 6
+    // each.
+    expect type_line("status").lines() == [
+      "time 10 s, lake 106.000 m, inflow 12.5 m3/s, outflow 6.0 m3/s",
+      "gate 1: 5.0% open, 6.0 m3/s",
+      "gate 2: 0.0% open, 0.0 m3/s, fault jam",
+      "master 1: 22 events queued",
+      "ok",
+    ]
+  })
+}
+
+test "a mistake at the console is explained, and the instructor can go on" with scenarios {
+  with_console(() => {
+    expect type_line(token) == "ok\n"
+    expect type_line("fault 3 jam") == "error: there's no such gate\n"
+    expect type_line("level 99") == "error: that level is outside the rating table\n"
+    expect type_line("open 1") == "error: that isn't a command; try `help`\n"
+    expect type_line("help").contains("inflow M3S\n")
+    expect write_bytes("instructor", "quit\n", 5s).is_closed()
+  })
+}
+
+test "there's no console without a token" with scenarios {
+  scenarios.run(main, autostart: false, files: [("dam.json", samples.scenario_json())], () => {
+    result = run_command("--listen 127.0.0.1:8090 --console 127.0.0.1:9000 --scenario dam.json")
+    expect result.exit_code == 2 and result.stderr.contains("INSTRUCTOR_TOKEN")
   })
 }

@@ -3,6 +3,7 @@
 import shared_state { SharedState, Table, Visitor }
 import ./application { Request, Response }
 import ./gate
+import ./instruction { Instruction, Misfit }
 import ./link { Address }
 import ./plant { Plant }
 import ./points
@@ -49,6 +50,13 @@ pub fn Outstation.step(edit self, time: Moment) {
   @plant.step()
   @elapsed += gate.step_time
   @follow_script()
+  @record_changes(time)
+}
+
+pub fn Outstation.follow(edit self, action: Instruction, time: Moment) fails Misfit {
+  claim @plant.coasted_from(old @plant)
+
+  @plant.follow(action)
   @record_changes(time)
 }
 

@@ -1,0 +1,104 @@
+// Handles one connection from an instructor: a line with the token, and then a command on each
+// line.
+import net
+import shared_state
+import tasks
+import server/auth_throttle
+import server/config
+import server/listener
+import ./gate { Gate }
+import ./instruction { Instruction }
+import ./link { Address }
+import ./outstation { Outstation, Shared }
+import ./session { Session }
+
+const max_line_size = 1024
+
+const help = """
+  status
+  fault GATE jam|power|local|sensor
+  repair GATE jam|power|local|sensor
+  inflow M3S
+  level METERS
+  quit
+  """
+
+pub const options: listener.Options = listener.Options {
+  idle_timeout: 30s,
+  shutdown_timeout: 4s,
+  files_per_connection: 0,
+  limits: tasks.Limits { cpu: :per_slice(10s), memory: 64 << 20 },
+}
+
+pub fn handle_connection(edit connection: listener.Connection, tokens: config.Tokens) {
+  connection.mark_idle()
+  token = connection.read_line(max_line_size).utf8_lossy()
+  match auth_throttle.verify_token_text(connection.socket, token, tokens) {
+    :valid(_) => connection.send("ok\n")
+    :invalid => return connection.send("error: wrong token\n")
+    :try_later => return connection.send("error: try again later\n")
+  }
+
+  connection.idle_timeout = forever  // An instructor may only watch for a long time.
+  loop {
+    connection.mark_idle()
+    line = connection.read_line(max_line_size).utf8_lossy()
+    if line.trim() == "quit" { return }
+    connection.send("{reply_to(line.trim())}\n")
+  }
+}
+
+fn reply_to(command: Str) -> Text {
+  if command == "help" { return "{help}\nok" }
+  if command == "status" {
+    return shared_state.read(Shared, station => status(station)) + "ok"
+  }
+
+  action = Instruction.read(command) else return "error: that isn't a command; try `help`"
+  shared_state.change(Shared, (station, _) => station.follow(action, Clock.now())) catch misfit {
+    return "error: {misfit.message}"
+  }
+
+  "ok"
+}
+
+// Tells the truth, including what the trainees' points hide.
+fn status(station: Outstation) -> Text {
+  plant = station.plant
+  var text = "time {station.elapsed.seconds()} s, lake {plant.level.to_fixed(3)} m, "
+  text.add("inflow {plant.inflow.to_fixed(1)} m3/s, outflow {plant.outflow().to_fixed(1)} m3/s\n")
+  for index, each_gate in plant.gates {
+    text.add(gate_line(index + 1, each_gate, plant.flow_through(each_gate)))
+  }
+
+  for master in station.sessions.keys().sorted() {
+    text.add(master_line(master, station.sessions.at(master)))
+  }
+
+  text
+}
+
+fn gate_line(number: Int, of: Gate, flow: F64) -> Text {
+  var parts: List<Text> = ["{percent(of.opening())} open", "{flow.to_fixed(1)} m3/s"]
+  if not of.is_at_rest() { parts.push("moving to {percent(of.target_opening())}") }
+  for fault in gate.Fault.all {
+    if of.has_fault(fault) { parts.push("fault {fault.name}") }
+  }
+
+  "gate {number}: {parts.join(", ")}\n"
+}
+
+fn percent(opening: gate.Opening) -> Text { "{opening / 10}.{opening % 10}%" }
+
+fn master_line(master: Address, of: Session) -> Text {
+  overflow = if of.queue.has_overflowed() { ", overflowed" } else { "" }
+  "master {master}: {of.queue.events.size.with_noun("event", "events")} queued{overflow}\n"
+}
+
+pub fn send_goodbye(socket: net.Conn, reason: listener.EndReason) {
+  match reason {
+    :too_long => _ = Net.write(socket, "error: that line is too long\n")
+    :full => _ = Net.write(socket, "error: too many connections\n")
+    :draining | :idle | :stopped(_) | :closed | :aborted => {}
+  }
+}
