@@ -93,6 +93,19 @@ pub fn Outstation.handle(
   now: MonotonicTime,
   time: Moment,
 ) -> Response? fails Superseded {
+  // The dam only changes for a selection that this master made, on this connection.
+  claim identical(@plant, old @plant)
+    or (old @sessions.get(master) is some(own)
+      and own.connection == connection
+      and own.has_selected(request, now))
+
+  // Nobody's poll or confirmation touches another master's events.
+  claim if request.function is not :operate {
+    every other: Address {
+      other == master or identical(@sessions.get(other), old @sessions.get(other))
+    }
+  }
+
   edit session = @sessions.at_to_edit(master)
   if not session.attach(connection) { fail Superseded {} }
   response = session.handle(request, edit @plant, now)

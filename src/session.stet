@@ -15,9 +15,10 @@ const clear_restart: [u8] = [80, 1, 0x00, 7, 7, 0]
 // Connections are numbered in the order that they begin.
 pub type ConnectionId = distinct Int
 
-data Exchange { request: Request, reply: Reply }
+// A request and its reply. `selected_at` is set for a select whose controls were all accepted.
+data Exchange { request: Request, reply: Reply, selected_at: MonotonicTime? = none }
+  where selected_at is none or request.function is :select
 
-// A select request whose controls were all accepted.
 pub data Selection { request: Request, made_at: MonotonicTime }
 
 // A fragment of a read's response that the master has yet to confirm, and the parts that follow it.
@@ -26,7 +27,6 @@ data Transfer { sent: Reply, event_ids: Set<EventId>, rest: List<Part> }
 pub type Session {
   pub readonly queue: EventQueue,
   pub readonly connection: ConnectionId? = none,
-  pub readonly selection: Selection? = none,
   select_timeout: Duration,
   has_restarted: Bool = true,
   last: Exchange? = none,
@@ -42,15 +42,39 @@ pub fn Session.record(edit self, change: Change) { @queue.add(change) }
 // Moves the session to this connection, unless it's already on a newer one. A request that was
 // held up on an abandoned connection could otherwise act long after the master gave up on it.
 pub fn Session.attach(edit self, connection: ConnectionId) -> Bool {
+  // A reconnect keeps the events, and cancels the selection.
+  claim identical(@queue, old @queue)
+  claim if result and old @connection != connection { @selection() is none and @transfer is none }
+  claim if old @connection == connection or not result { identical(self, old self) }
+
   if @connection is some(current) and connection <= current { return connection == current }
   @connection = connection
   @transfer = none
 
   // Someone else may be at the new connection, so it has to select for itself. An operate request's
   // reply is kept, for a master that lost its connection before it heard whether the gate obeyed.
-  @selection = none
   if @last?.request.function == :select { @last = none }
   true
+}
+
+// Only a master's latest request can be its selection, so any other request cancels that.
+pub fn Session.selection(self) -> Selection? {
+  last = try @last
+  Selection { request: last.request, made_at: try last.selected_at }
+}
+
+// Whether this is an operate request that matches this master's selection, in time.
+pub spec fn Session.has_selected(self, request: Request, now: MonotonicTime) -> Bool {
+  request.function is :operate
+    and @selection() is some(selection)
+    and request.objects == selection.request.objects
+    and Int(request.sequence) == (Int(selection.request.sequence) + 1) % 16
+    and now - selection.made_at < @select_timeout
+}
+
+// Whether this request confirms the fragment that the master was last asked to confirm.
+spec fn Session.is_confirmed_by(self, request: Request) -> Bool {
+  request.function is :confirm and @transfer?.sent.sequence == request.sequence
 }
 
 pub fn Session.handle(
@@ -59,16 +83,57 @@ pub fn Session.handle(
   edit plant: Plant,
   now: MonotonicTime,
 ) -> Response? {
+  // Nothing but a matching operate changes the dam, and an operate uses the selection up.
+  claim if not (old self).has_selected(request, now) { identical(plant, old plant) }
+  claim if request.function is :operate { @selection() is none }
+
+  // A selection comes from a select request, and its time is that request's.
+  claim if @selection() is some(selection) and @selection() != (old self).selection() {
+    request.function is :select and selection.request == request and selection.made_at == now
+  }
+
+  // A retransmission changes nothing, and gets the same reply. Only a read may be answered afresh.
+  claim if result is some(response) and request.function is not :confirm {
+    @last is some(last) and last.request == request and last.reply == response.reply
+  }
+
+  claim if old @last is some(last)
+      and last.request == request
+      and request.function is not :read
+      and request.function is not :confirm {
+    identical(self, old self) and identical(plant, old plant) and result?.reply == last.reply
+  }
+
+  // Events only leave the queue by a confirmation of their fragment, and the rest keep their order.
+  claim if (old self).is_confirmed_by(request) and old @transfer is some(transfer) {
+    @queue.events == (old @queue.events).filter(event => not transfer.event_ids.has(event.id))
+  } else {
+    @queue.events == old @queue.events
+  }
+
+  // An overflow is in every response, until a fragment that came after the loss is confirmed.
+  claim if result is some(response) {
+    response.indications.has_overflowed == @queue.has_overflowed()
+  }
+
+  claim if old @queue.has_overflowed() and not @queue.has_overflowed() {
+    (old self).is_confirmed_by(request) and old @queue.overflow is :announced
+  }
+
+  claim if old @queue.overflow is :unannounced and @queue.overflow is :announced {
+    result is some(response) and response.reply.needs_confirm and @transfer?.sent == response.reply
+  }
+
   if request.function is :confirm { return @respond(try @confirm(request.sequence)) }
   if @reply_to_repeat(request) is some(reply) { return @respond(reply) }
 
   // A new request ends whatever the one before it began.
+  selection = @selection()
   @last = none
   @transfer = none
-  selection = @selection.take()
-  reply = try @carry_out(request, selection, edit plant, now)
-  @last = Exchange { request, reply }
-  @respond(reply)
+  exchange = try @carry_out(request, selection, edit plant, now)
+  @last = exchange
+  @respond(exchange.reply)
 }
 
 // Returns the earlier reply, if this request is a retransmission.
@@ -88,10 +153,10 @@ fn Session.carry_out(
   selection: Selection?,
   edit plant: Plant,
   now: MonotonicTime,
-) -> Reply? {
+) -> Exchange? {
   sequence = request.sequence
-  match request.function {
-    :confirm | :unanswered => none
+  reply = match request.function {
+    :confirm | :unanswered => return none
     :read => {
       answer = reads.answer(request.objects, points.read_all(plant), @queue.events)
       @send_first_of(answer.parts, Reply { sequence, problem: answer.problem })
@@ -99,7 +164,7 @@ fn Session.carry_out(
     :write => Reply { sequence, problem: @write(request.objects) }
     // Masters send this as they start up, and it's already so.
     :disable_unsolicited => Reply { sequence }
-    :select => @select(request, plant, now)
+    :select => return select(request, plant, now)
     :operate => match @objection_to(request, selection, now) {
       some(status) => echo(request, plant.gates.size, _ => status)
       none => echo(request, plant.gates.size, control => operate(edit plant, control))
@@ -107,11 +172,15 @@ fn Session.carry_out(
     :direct_operate => echo(request, plant.gates.size, _ => :not_supported)
     :unsupported => Reply { sequence, problem: :unsupported_function }
   }
+
+  Exchange { request, reply }
 }
 
 // ## Select before operate
 
-fn Session.select(edit self, request: Request, plant: Plant, now: MonotonicTime) -> Reply {
+fn select(request: Request, plant: Plant, now: MonotonicTime) -> Exchange {
+  require request.function is :select
+
   var is_accepted = true
   reply = echo(request, plant.gates.size, control => {
     status = match control {
@@ -123,8 +192,8 @@ fn Session.select(edit self, request: Request, plant: Plant, now: MonotonicTime)
     status
   })
 
-  if is_accepted and reply.problem is none { @selection = Selection { request, made_at: now } }
-  reply
+  selected_at = if is_accepted and reply.problem is none { now } else { none }
+  Exchange { request, reply, selected_at }
 }
 
 fn Session.objection_to(
