@@ -2,7 +2,6 @@
 // line.
 import net
 import shared_state
-import tasks
 import server/auth_throttle
 import server/config
 import server/listener
@@ -27,7 +26,7 @@ pub const options: listener.Options = listener.Options {
   idle_timeout: 30s,
   shutdown_timeout: 4s,
   files_per_connection: 0,
-  limits: tasks.Limits { cpu: :per_slice(10s), memory: 64 << 20 },
+  limits: outstation.change_limits,
 }
 
 pub fn handle_connection(edit connection: listener.Connection, tokens: config.Tokens) {
@@ -92,7 +91,7 @@ fn percent(opening: gate.Opening) -> Text { "{opening / 10}.{opening % 10}%" }
 
 fn master_line(master: Address, of: Session) -> Text {
   overflow = if of.queue.has_overflowed() { ", overflowed" } else { "" }
-  "master {master}: {of.queue.events.size.with_noun("event", "events")} queued{overflow}\n"
+  "master {master}: {of.queue.size().with_noun("event", "events")} queued{overflow}\n"
 }
 
 pub fn send_goodbye(socket: net.Conn, reason: listener.EndReason) {

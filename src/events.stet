@@ -11,38 +11,54 @@ pub data Event { id: EventId, change: Change }
 // fragment that the master was asked to confirm, so that fragment told of them.
 pub type Overflow = clear | unannounced | announced
 
+// Every change to the shared state copies the queues that it touches. So all but the newest few
+// events are in a list that the copies share.
+const max_newer = 64
+
 pub type EventQueue {
   pub readonly capacity: Size,
-  pub readonly events: List<Event> = [],
   pub readonly overflow: Overflow = :clear,
+  older: Frozen<List<Event>> = Frozen.of([]),
+  newer: List<Event> = [],
   next_id: EventId = 0,
 }
-  claim @events.size <= @capacity
+  claim @older.size + @newer.size <= @capacity
+  claim is_in_order(@older[..] + @newer, @next_id)
 
-  // Events are in the order that they happened, and no two can be mistaken for each other.
-  claim every i in 0..@events.size {
-    every j in 0..i { @events[j].id < @events[i].id }
+// Events are in the order that they happened, and no two can be mistaken for each other.
+spec fn is_in_order(events: [Event], next_id: EventId) -> Bool {
+  every i in 0..events.size {
+    events[i].id < next_id and every j in 0..i { events[j].id < events[i].id }
   }
-  claim every event in @events { event.id < @next_id }
+}
 
 pub fn EventQueue.new(capacity: Size) -> EventQueue { EventQueue { capacity } }
+
+pub fn EventQueue.events(self) -> List<Event> { @older[..] + @newer }
+
+pub fn EventQueue.size(self) -> Size { @older.size + @newer.size }
 
 pub fn EventQueue.has_overflowed(self) -> Bool { @overflow is not :clear }
 
 pub fn EventQueue.add(edit self, change: Change) {
   // A change joins the end of the queue if there's room, and otherwise its loss is recorded.
-  claim if old @events.size < @capacity {
-    @events == old @events + [Event { id: old @next_id, change }] and @overflow == old @overflow
+  claim if old @events().size < @capacity {
+    @events() == old @events() + [Event { id: old @next_id, change }] and @overflow == old @overflow
   } else {
-    @events == old @events and @overflow is :unannounced
+    @events() == old @events() and @overflow is :unannounced
   }
 
-  if @events.size >= @capacity {
+  if @size() >= @capacity {
     @overflow = :unannounced
     return
   }
 
-  @events.push(Event { id: @next_id, change })
+  if @newer.size >= max_newer {
+    @older = Frozen.of(@events())
+    @newer = []
+  }
+
+  @newer.push(Event { id: @next_id, change })
   @next_id += 1
 }
 
@@ -53,11 +69,12 @@ pub fn EventQueue.announce(edit self) {
 
 // Takes the master's confirmation of that fragment, which carried these events.
 pub fn EventQueue.confirm(edit self, carried: Set<EventId>) {
-  claim @events == (old @events).filter(event => not carried.has(event.id))
+  claim @events() == (old @events()).filter(event => not carried.has(event.id))
 
   // A loss that the master hasn't heard of isn't forgotten.
   claim if old @overflow is :unannounced { @overflow is :unannounced }
 
-  @events.retain(event => not carried.has(event.id))
-  if @overflow is :announced and @events.size < @capacity { @overflow = :clear }
+  @older = Frozen.of(@events().filter(event => not carried.has(event.id)))
+  @newer = []
+  if @overflow is :announced and @size() < @capacity { @overflow = :clear }
 }

@@ -13,7 +13,7 @@ fn queue_after(capacity: Size, values: [i32]) -> EventQueue {
   queue
 }
 
-fn EventQueue.values(self) -> List<i32> { @events.map(event => event.change.point.value) }
+fn EventQueue.values(self) -> List<i32> { @events().map(event => event.change.point.value) }
 
 test "a full queue keeps its events, and loses the new one" {
   expect not queue_after(2, [7, 8]).has_overflowed()

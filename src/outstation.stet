@@ -1,6 +1,7 @@
 // The state that all connections share: the dam, and a session for each master. A change runs on a
 // draft, so if it fails or panics, the state stays as it was and the other connections carry on.
 import shared_state { SharedState, Table, Visitor }
+import tasks
 import ./application { Request, Response }
 import ./gate
 import ./instruction { Instruction, Misfit }
@@ -12,6 +13,10 @@ import ./session { ConnectionId, Session }
 import ./watcher { Watcher }
 
 pub shared port Shared = SharedState<Outstation>
+
+// A change that adds an event may copy every master's queue, and that counts against its
+// connection.
+pub const change_limits: tasks.Limits = tasks.Limits { cpu: :per_slice(10s), memory: 256 << 20 }
 
 pub type Outstation {
   pub readonly plant: Plant,

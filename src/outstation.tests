@@ -27,7 +27,7 @@ test "a change is queued with its time" {
   script = `"script": [{ "at_seconds": 2, "action": "fault 2 power" }]`
   var station = Outstation(samples.scenario(script))
   station.run_for(5s)
-  [event] = station.sessions.at(1).queue.events else panic("there should be one event")
+  [event] = station.sessions.at(1).queue.events() else panic("there should be one event")
   expect event.change.class == :one and event.change.time == Moment.epoch() + 2s
   expect event.change.point.index == 15 and event.change.point.value == 1
 }

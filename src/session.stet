@@ -106,9 +106,9 @@ pub fn Session.handle(
 
   // Events only leave the queue by a confirmation of their fragment, and the rest keep their order.
   claim if (old self).is_confirmed_by(request) and old @transfer is some(transfer) {
-    @queue.events == (old @queue.events).filter(event => not transfer.event_ids.has(event.id))
+    @queue.events() == (old @queue.events()).filter(event => not transfer.event_ids.has(event.id))
   } else {
-    @queue.events == old @queue.events
+    @queue.events() == old @queue.events()
   }
 
   // An overflow is in every response, until a fragment that came after the loss is confirmed.
@@ -158,7 +158,7 @@ fn Session.carry_out(
   reply = match request.function {
     :confirm | :unanswered => return none
     :read => {
-      answer = reads.answer(request.objects, points.read_all(plant), @queue.events)
+      answer = reads.answer(request.objects, points.read_all(plant), @queue.events())
       @send_first_of(answer.parts, Reply { sequence, problem: answer.problem })
     }
     :write => Reply { sequence, problem: @write(request.objects) }
@@ -272,7 +272,7 @@ fn Session.respond(self, reply: Reply) -> Response {
 
   // A master polls again if there are events, so those that this fragment carries don't count.
   var has_events = [false; 3]
-  for event in @queue.events {
+  for event in @queue.events() {
     is_carried = @transfer is some(transfer) and transfer.event_ids.has(event.id)
     if not is_carried { has_events[Int(event.change.class)] = true }
   }

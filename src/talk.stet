@@ -1,7 +1,6 @@
 // Handles one connection from a master.
 import net
 import shared_state
-import tasks
 import server/listener
 import ./application
 import ./channel { Channel }
@@ -14,7 +13,7 @@ pub const options: listener.Options = listener.Options {
   read_timeout: 30s,
   shutdown_timeout: 4s,
   files_per_connection: 0,
-  limits: tasks.Limits { cpu: :per_slice(10s), memory: 1 << 20 },
+  limits: outstation.change_limits,
 }
 
 pub fn handle_connection(edit connection: listener.Connection, dnp3: Dnp3) {
