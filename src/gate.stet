@@ -106,16 +106,16 @@ pub spec fn Gate.coasted_from(self, before: Gate) -> Bool {
     and (@target == before.target or @target == @position)
 }
 
-pub fn Gate.step(edit self) {
-  claim @coasted_from(old self)
+// Whether this gate has taken one step at its full speed, or has arrived. A jammed one stays still.
+pub spec fn Gate.kept_pace_from(self, before: Gate) -> Bool {
+  if before.is_jammed { return @position == before.position }
+  remaining = (before.target - before.position).abs()
+  @target == before.target
+    and (@position - before.position).abs() == min(before.speed.units, remaining)
+}
 
-  // Unless it's jammed, it moves at its full speed until it arrives.
-  spec remaining = (old @target - old @position).abs()
-  claim if old @is_jammed {
-    @position == old @position
-  } else {
-    @target == old @target and (@position - old @position).abs() == min(@speed.units, remaining)
-  }
+pub fn Gate.step(edit self) {
+  claim @coasted_from(old self) and @kept_pace_from(old self)
 
   if @is_jammed and not @is_at_rest() {
     @has_stalled = true

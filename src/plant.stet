@@ -55,6 +55,7 @@ pub fn Plant.follow(edit self, instruction: Instruction) fails Misfit {
 
 pub fn Plant.step(edit self) {
   claim @coasted_from(old self)
+  claim every i in 0..@gates.size { @gates[i].kept_pace_from((old @gates)[i]) }
 
   gained = (@inflow - @outflow()) * gate.step_time.float_seconds()
   level = @level + gained / (@area * square_meters_per_km2)

@@ -37,7 +37,11 @@ pub fn Session.new(dnp3: Dnp3) -> Session {
   Session { queue: EventQueue(dnp3.event_queue_size), select_timeout: dnp3.select_timeout() }
 }
 
-pub fn Session.record(edit self, change: Change) { @queue.add(change) }
+pub fn Session.record(edit self, change: Change) {
+  claim identical(self, Session { ..old self, queue: @queue })
+
+  @queue.add(change)
+}
 
 // Moves the session to this connection, unless it's already on a newer one. A request that was
 // held up on an abandoned connection could otherwise act long after the master gave up on it.
@@ -102,6 +106,19 @@ pub fn Session.handle(
       and request.function is not :read
       and request.function is not :confirm {
     identical(self, old self) and identical(plant, old plant) and result?.reply == last.reply
+  }
+
+  // Nor is a read answered afresh while its first fragment is waiting to be confirmed.
+  claim if old @last is some(last)
+      and last.request == request
+      and request.function is :read
+      and old @transfer?.sent == last.reply {
+    identical(self, old self) and result?.reply == last.reply
+  }
+
+  // Only a fragment that has been sent can be waiting.
+  claim if @transfer is some(transfer) and not identical(@transfer, old @transfer) {
+    result?.reply == transfer.sent
   }
 
   // Events only leave the queue by a confirmation of their fragment, and the rest keep their order.
