@@ -1,5 +1,5 @@
 {
-  "lake": { "area_km2": 0.5, "level_m": 106, "alarm_level_m": 107, "inflow_m3s": 40 },
+  "lake": { "area_km2": 0.25, "level_m": 106, "alarm_level_m": 107, "inflow_m3s": 40 },
   "gates": [
     { "percent_per_minute": 30, "open_percent": 10 },
     { "percent_per_minute": 30 },
@@ -25,5 +25,6 @@
     { "at_seconds": 780, "action": "repair 3 power" },
     { "at_seconds": 1200, "action": "repair 2 jam" },
     { "at_seconds": 1800, "action": "inflow 250" }
-  ]
+  ],
+  "dnp3": { "masters": [1, 2, 3, 4], "deadbands": { "flow_m3s": 5 } }
 }

@@ -1,4 +1,7 @@
+import json
 import ./samples
+
+const flood: [u8] = embed "../scenarios/flood.json"
 
 fn Outstation.run_for(edit self, time: Duration) {
   for _ in 0..time / gate.step_time { @step(Moment.epoch() + @elapsed + gate.step_time) }
@@ -30,4 +33,16 @@ test "a change is queued with its time" {
   [event] = station.sessions.at(1).queue.events() else panic("there should be one event")
   expect event.change.class == :one and event.change.time == Moment.epoch() + 2s
   expect event.change.point.index == 15 and event.change.point.value == 1
+}
+
+test "the flood that comes with the program overtops the dam, unless the trainee opens the gates" {
+  var station = Outstation(json.decode_strict<Scenario>(flood))
+  station.run_for(5m)
+  is_handled = each(false, true)
+  if is_handled {
+    for number in 0..3 { station.plant.order(number, :move_to(1000)) }
+  }
+
+  station.run_for(24m)
+  expect station.plant.is_overtopping() == not is_handled
 }
