@@ -65,11 +65,13 @@ pub fn scan(input: [u8]) -> Scan {
   claim if result is :damaged(size) { 1 <= size <= input.size }
   claim if result is :frame(_, size) { 1 <= size <= input.size }
 
+  // Noise is known at once, so that it isn't taken for a frame whose sender has stalled.
+  if not start.starts_with(input.first_items(start.size)) { return :damaged(1) }
+
   body_start = header_size + crc_size
   if input.size < body_start { return :incomplete }
 
   // A damaged header's length can't be trusted, so the next frame may begin at any byte.
-  if not input.starts_with(start) { return :damaged(1) }
   header = checked_block(input[..body_start]) else return :damaged(1)
   payload_size = Size.of(Int(header[2]) - length_without_payload) else return :damaged(1)
 

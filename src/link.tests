@@ -42,3 +42,8 @@ test "a length that's too small for the header is damage" {
   put_block(edit wire, hex.bytes("05 64 04 c4 0a 00 01 00"))
   expect scan(wire) == :damaged(1)
 }
+
+test "noise is damage however short it is, unless a frame could begin with it" {
+  expect scan(hex.bytes(each("00", "64", "05 05", "05 00 64"))) == :damaged(1)
+  expect scan(hex.bytes(each("", "05", "05 64"))) == :incomplete
+}

@@ -179,6 +179,62 @@ test "when three connections operate at once, only the one that selected succeed
   })
 }
 
+// ## Silence
+
+// Checks that the connection is still open a second before this much silence, and not a second
+// after it.
+fn expect_closed_after(silence: Duration) {
+  wait(silence - 1s)
+  expect not write_bytes("a", [], 100ms).is_closed()
+  expect write_bytes("a", [], 2s).is_closed()
+}
+
+// A request that has a header and a body. The byte at `damaged_at` has a bit flipped.
+fn long_frame(damaged_at: Size? = none) -> List<u8> {
+  var wire = copy Master {}.frames("c0 15")[0]
+  if damaged_at is some(at) { wire[at] ^= 1 }
+  wire
+}
+
+test "a connection is closed after 10 minutes of silence between frames" with scenarios {
+  last_heard = each([], status_request(), long_frame(), status_request(from: 3))
+  with_server(() => {
+    _ = send("a", last_heard)
+    expect_closed_after(10m)
+  })
+}
+
+test "a damaged frame or noise doesn't shorten those 10 minutes" with scenarios {
+  damage = each(long_frame(damaged_at: 12), long_frame(damaged_at: 3), hex.bytes("00 05 00"))
+  with_server(() => {
+    expect send("a", status_request()) == status_reply()
+    expect send("a", damage) == []
+    expect_closed_after(10m)
+  })
+}
+
+test "a connection is closed after 30 seconds of silence within a frame" with scenarios {
+  earlier = each([], status_request(), long_frame(damaged_at: 12))
+  size = each(1, 2, 10, 14)
+  with_server(() => {
+    _ = send("a", earlier + long_frame()[..size])
+    expect_closed_after(30s)
+  })
+}
+
+test "a master may poll every 10 minutes, and pause for 30 seconds after each byte" with scenarios {
+  with_server(() => {
+    expect send("a", status_request()) == status_reply()
+    wait(10m - 1s)
+    for byte in status_request()[..9] {
+      expect send("a", [byte]) == []
+      wait(29s)
+    }
+
+    expect send("a", status_request()[9..]) == status_reply()
+  })
+}
+
 // ## The instructor's console
 
 const token = "0123456789abcdef0123456789abcdef"

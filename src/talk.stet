@@ -48,7 +48,12 @@ fn read_frame(edit connection: listener.Connection) -> Frame {
   loop {
     match link.scan(connection.buffered()) {
       :incomplete => connection.fill_buffer()
-      :damaged(size) => connection.skip(size)
+      :damaged(size) => {
+        connection.skip(size)
+
+        // No frame is under way, so the master has the longer of the two timeouts.
+        if connection.buffered_size() == 0 { connection.mark_idle() }
+      }
       :frame(frame, size) => {
         connection.skip(size)
         return frame
