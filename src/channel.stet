@@ -50,6 +50,17 @@ pub fn Channel.receive(edit self, frame: Frame) -> Received {
     result.reply.is_empty() and result.fragment is none and identical(self, old self)
   }
 
+  // A fragment only comes from the reassembler, which only hears the payloads of data frames. Their
+  // control bytes are these, in which 0x20 is the count bit.
+  claim (result.fragment is none and identical(@reassembler, old @reassembler))
+    or (frame.control is 0xc4 | 0xe4 | 0xd3 | 0xf3
+      and @reassembler.has_received(old @reassembler, frame.payload, result.fragment))
+
+  // It hears all of the master's unconfirmed data.
+  claim if frame.destination == @outstation and frame.source == @master and frame.control == 0xc4 {
+    @reassembler.has_received(old @reassembler, frame.payload, result.fragment)
+  }
+
   if frame.destination != @outstation or frame.source != @master { return Received {} }
   if (frame.control & from_master_bit) == 0 or (frame.control & primary_bit) == 0 {
     return Received {}

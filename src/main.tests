@@ -102,6 +102,18 @@ test "a request may come in several segments" with scenarios {
   })
 }
 
+test "segments aren't joined across masters or connections" with scenarios {
+  with_server(() => {
+    request = "c0 01" + " 1e 01 00 00 00".repeat(60)
+    expect Master {}.send(Master {}.frames(request)[0]) == ""
+    for other in [Master { address: 2 }, Master { connection: "b" }] {
+      expect other.send(other.frames(request)[1]) == ""
+    }
+
+    expect Master {}.send(Master {}.frames(request)[1]).starts_with("c0 81 80 00 1e")
+  })
+}
+
 // Polls for binary events without their times.
 const poll = "01 02 01 06"
 

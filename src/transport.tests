@@ -59,3 +59,9 @@ test "a fragment over the limit is discarded" {
   expect reassembler.receive(hex.bytes("89 00")) is none
   expect reassembler.receive(hex.bytes("c0 01")) == hex.bytes("01")
 }
+
+test "if any one segment is lost, nothing of its fragment arrives, and the next fragment does" {
+  var segments: List<Str> = ["7e 01", "3f 02", "00 03", "81 04", "42 05", "83 06"]
+  segments.remove(each(0..4))
+  expect reassemble(segments) == ["05 06"]
+}
