@@ -1,7 +1,8 @@
 // Reads the controls in a select or an operate request, and echoes them with their statuses.
 import cursor { Cursor }
 import ./application { Header, Objects, Problem }
-import ./gate { Opening, Order }
+import ./gate { Gate, Opening, Order }
+import ./plant { Plant }
 import ./points
 
 pub table Status | code: u8 {
@@ -26,17 +27,21 @@ data Located { control: Control, status_at: Size }
 // of the request can't be parsed, `decide` isn't called at all.
 pub fn echo(request: [u8], gate_count: Size, decide: fn(Control) -> Status) -> Objects
     fails Problem {
-  if request.size > application.max_objects_size { fail Problem.bad_parameter }
-  controls = parse(request, gate_count) catch cursor.Error(_) { fail Problem.bad_parameter }
-  if controls.is_empty() { fail Problem.bad_parameter }
-
+  controls = parse(request, gate_count)
   var objects = copy request
   for located in controls { objects[located.status_at] = decide(located.control).code }
 
   objects
 }
 
-fn parse(request: [u8], gate_count: Size) -> List<Located> {
+fn parse(request: [u8], gate_count: Size) -> List<Located> fails Problem {
+  if request.size > application.max_objects_size { fail Problem.bad_parameter }
+  controls = read_controls(request, gate_count) catch cursor.Error(_) { fail Problem.bad_parameter }
+  if controls.is_empty() { fail Problem.bad_parameter }
+  controls
+}
+
+fn read_controls(request: [u8], gate_count: Size) -> List<Located> {
   var input = cursor.new(request), controls = List<Located>()
   while not input.is_at_end() {
     header = application.read_header(edit input)
@@ -79,4 +84,42 @@ fn press(index: Size, code: u8, count: u8, gate_count: Size) -> Control {
 fn set_target(index: Size, value: Int, gate_count: Size) -> Control {
   if index >= gate_count { return :refused(:not_supported) }
   :order(index, :move_to(Opening.of(value) else return :refused(:out_of_range)))
+}
+
+// ## What obeying means
+
+// A request that can't be parsed has no controls.
+pub spec fn listed_in(request: [u8], gate_count: Size) -> [Control] {
+  if parse(request, gate_count) returns found { found.map(it => it.control) } else { [] }
+}
+
+// A gate goes by the last control that names it, and keeps its target if there's none.
+spec fn target_after(controls: [Control], number: Int, before: Gate) -> Int {
+  latest = controls.last() else return before.target
+  if latest is :order(named, order) and named == number { return before.target_after(order) }
+  target_after(controls[..controls.size - 1], number, before)
+}
+
+// Whether each gate has the target that these controls give it, and nothing else has changed.
+pub spec fn were_obeyed(controls: [Control], plant: Plant, before: Plant) -> Bool {
+  plant.has_lake_of(before)
+    and plant.gates.size == before.gates.size
+    and every i in 0..plant.gates.size {
+      plant.gates[i].was_sent_to(target_after(controls, i, before.gates[i]), before.gates[i])
+    }
+}
+
+pub spec fn was_obeyed(request: [u8], plant: Plant, before: Plant) -> Bool {
+  were_obeyed(listed_in(request, before.gates.size), plant, before)
+}
+
+pub proof fn one_more_is_obeyed(
+  earlier: [Control],
+  next: Control,
+  plant: Plant,
+  midway: Plant,
+  before: Plant,
+) {
+  require were_obeyed(earlier, midway, before), were_obeyed([next], plant, midway)
+  claim were_obeyed(earlier + [next], plant, before)
 }

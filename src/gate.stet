@@ -64,7 +64,25 @@ pub fn Gate.refusal(self) -> Refusal? {
   if @is_local { :in_local } else if not @has_power { :no_power } else { none }
 }
 
+// Where this gate is headed once it has been given an order, which it may refuse.
+pub spec fn Gate.target_after(self, order: Order) -> Int {
+  if @is_local or not @has_power { return @target }
+  match order {
+    :move_to(opening) => opening * fully_open / 1000
+    :stop => @position
+  }
+}
+
+// Whether this gate has that target, and is otherwise as it was.
+pub spec fn Gate.was_sent_to(self, target: Int, before: Gate) -> Bool {
+  @target == target
+    and (@speed, @position, @stuck_reading) == (before.speed, before.position, before.stuck_reading)
+    and (@is_jammed, @has_stalled) == (before.is_jammed, before.has_stalled)
+    and (@has_power, @is_local) == (before.has_power, before.is_local)
+}
+
 pub fn Gate.obey(edit self, order: Order) fails Refusal {
+  claim @was_sent_to((old self).target_after(order), old self)
   claim fails == (old @is_local or not old @has_power)
   claim @position == old @position
   claim if succeeds {

@@ -3,6 +3,7 @@
 import shared_state { SharedState, Table, Visitor }
 import tasks
 import ./application { Request, Response }
+import ./controls
 import ./gate
 import ./instruction { Instruction, Misfit }
 import ./link { Address }
@@ -103,6 +104,13 @@ pub fn Outstation.handle(
     or (old @sessions.get(master) is some(own)
       and own.connection == connection
       and own.has_selected(request, now))
+
+  // Such an operate is carried out, and gives just the selected orders to just the selected gates.
+  claim if old @sessions.get(master) is some(own)
+      and own.connection == connection
+      and own.has_selected(request, now) {
+    succeeds and controls.was_obeyed(request.objects, @plant, old @plant)
+  }
 
   // Nobody's poll or confirmation touches another master's events.
   claim if request.function is not :operate {

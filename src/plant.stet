@@ -36,6 +36,10 @@ pub fn Plant.is_overtopping(self) -> Bool { @level >= @rating.highest_level() }
 
 pub fn Plant.order(edit self, gate: Int, order: Order) { @gates[gate].obey(order) }
 
+pub spec fn Plant.has_lake_of(self, other: Plant) -> Bool {
+  identical(self, Plant { ..other, gates: @gates })
+}
+
 pub spec fn Plant.coasted_from(self, before: Plant) -> Bool {
   @gates.size == before.gates.size
     and every i in 0..@gates.size { @gates[i].coasted_from(before.gates[i]) }

@@ -91,6 +91,11 @@ pub fn Session.handle(
   claim if not (old self).has_selected(request, now) { identical(plant, old plant) }
   claim if request.function is :operate { @selection() is none }
 
+  // A matching operate gives the gates just the orders that were selected.
+  claim if (old self).has_selected(request, now) {
+    controls.was_obeyed(request.objects, plant, old plant)
+  }
+
   // A selection comes from a select request, and its time is that request's.
   claim if @selection() is some(selection) and @selection() != (old self).selection() {
     request.function is :select and selection.request == request and selection.made_at == now
@@ -184,7 +189,7 @@ fn Session.carry_out(
     :select => return select(request, plant, now)
     :operate => match @objection_to(request, selection, now) {
       some(status) => echo(request, plant.gates.size, _ => status)
-      none => echo(request, plant.gates.size, control => operate(edit plant, control))
+      none => operate(request, edit plant)
     }
     :direct_operate => echo(request, plant.gates.size, _ => :not_supported)
     :unsupported => Reply { sequence, problem: :unsupported_function }
@@ -226,8 +231,29 @@ fn Session.objection_to(
   none
 }
 
+fn operate(request: Request, edit plant: Plant) -> Reply {
+  claim controls.was_obeyed(request.objects, plant, old plant)
+
+  spec listed = controls.listed_in(request.objects, plant.gates.size)
+  spec before = plant
+  spec var done = 0
+  echo(request, plant.gates.size, control => {
+    invariant 0 <= done <= listed.size and controls.were_obeyed(listed[..done], plant, before)
+
+    // This keeps the proof quick.
+    prove done < listed.size and listed[..done + 1] == listed[..done] + [control]
+    spec done += 1
+    spec midway = plant
+    status = obey(edit plant, control)
+    proof controls.one_more_is_obeyed(listed[..done - 1], control, plant, midway, before)
+    status
+  })
+}
+
 // A fault may have begun since the selection, so the gate can still refuse.
-fn operate(edit plant: Plant, control: Control) -> Status {
+fn obey(edit plant: Plant, control: Control) -> Status {
+  claim controls.were_obeyed([control], plant, old plant)
+
   :order(number, order) = control else panic("a refused control can't be selected")
   plant.order(number, order) catch refusal { return status_for(refusal) }
   :success
