@@ -101,6 +101,13 @@ pub fn Session.handle(
     request.function is :select and selection.request == request and selection.made_at == now
   }
 
+  // A new select of orders that the gates would take is never turned down.
+  claim if request.function is :select
+      and old @last?.request != request
+      and controls.is_acceptable(request.objects, old plant) {
+    @selection() is some(selection) and selection.request == request and selection.made_at == now
+  }
+
   // A retransmission changes nothing, and gets the same reply. Only a read may be answered afresh.
   claim if result is some(response) and request.function is not :confirm {
     @last is some(last) and last.request == request and last.reply == response.reply
@@ -202,9 +209,13 @@ fn Session.carry_out(
 
 fn select(request: Request, plant: Plant, now: MonotonicTime) -> Exchange {
   require request.function is :select
+  claim result.request == request and (result.selected_at is none or result.selected_at == now)
+  claim if controls.is_acceptable(request.objects, plant) { result.selected_at == now }
 
   var is_accepted = true
   reply = echo(request, plant.gates.size, control => {
+    invariant if controls.is_acceptable(request.objects, plant) { is_accepted }
+
     status = match control {
       :order(number, _) => status_for(plant.gates[number].refusal())
       :refused(why) => why
@@ -234,20 +245,24 @@ fn Session.objection_to(
 fn operate(request: Request, edit plant: Plant) -> Reply {
   claim controls.was_obeyed(request.objects, plant, old plant)
 
+  sequence = request.sequence
+  found = controls.parse(request.objects, plant.gates.size) catch problem {
+    return Reply { sequence, problem }
+  }
+
   spec listed = controls.listed_in(request.objects, plant.gates.size)
-  spec before = plant
-  spec var done = 0
-  echo(request, plant.gates.size, control => {
-    invariant 0 <= done <= listed.size and controls.were_obeyed(listed[..done], plant, before)
+  var objects = copy request.objects
+  for done, located in found {
+    invariant controls.were_obeyed(listed[..done], plant, old plant)
+
+    spec midway = plant
+    objects[located.status_at] = obey(edit plant, located.control).code
 
     // This keeps the proof quick.
-    prove done < listed.size and listed[..done + 1] == listed[..done] + [control]
-    spec done += 1
-    spec midway = plant
-    status = obey(edit plant, control)
-    proof controls.one_more_is_obeyed(listed[..done - 1], control, plant, midway, before)
-    status
-  })
+    proof controls.one_more_is_obeyed(listed, done, plant, midway, old plant)
+  }
+
+  Reply { sequence, objects }
 }
 
 // A fault may have begun since the selection, so the gate can still refuse.
