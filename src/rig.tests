@@ -1,0 +1,38 @@
+// An outstation and two masters that send it fragments, for the tests that compare it with models.
+import ./application
+import ./hex
+import ./outstation { Outstation }
+import ./samples
+import ./session { ConnectionId }
+
+pub type Who = first | second
+
+pub data Rig {
+  station: Outstation,
+  connections: List<ConnectionId> = [],
+  sequences: List<Int> = [14, 14],  // These soon wrap.
+  elapsed: Duration = 0s,
+}
+
+pub fn Rig.new() -> Rig {
+  dnp3 = `"dnp3": { "masters": [1, 2], "event_queue_size": 300, "select_timeout_seconds": 2 }`
+  var rig = Rig { station: Outstation(samples.scenario(dnp3)) }
+  for _ in Who.all { rig.connections.push(rig.station.connect()) }
+
+  rig
+}
+
+pub fn Rig.send(edit self, who: Who, fragment: [u8]) -> List<u8> {
+  request = application.parse_request(fragment) else panic("that isn't a request")
+  now = MonotonicTime.distant_past() + @elapsed
+  address = u16(Int(who) + 1)
+  response = @station.handle(address, @connections[Int(who)], request, now, Moment.epoch())
+  (response else return []).encode()
+}
+
+pub fn Rig.new_request(edit self, who: Who, rest: Str) -> List<u8> {
+  @sequences[Int(who)] = (@sequences[Int(who)] + 1) % 16
+  [u8(0xc0 + @sequences[Int(who)])] + hex.bytes(rest)
+}
+
+pub fn Rig.reconnect(edit self, who: Who) { @connections[Int(who)] = @station.connect() }
