@@ -34,13 +34,41 @@ spec fn is_in_order(events: [Event], next_id: EventId) -> Bool {
 
 pub fn EventQueue.new(capacity: Size) -> EventQueue { EventQueue { capacity } }
 
-pub fn EventQueue.events(self) -> List<Event> { @older[..] + @newer }
+pub spec fn EventQueue.queued(self) -> [Event] { @older[..] + @newer }
+
+pub fn EventQueue.events(self) -> List<Event> {
+  claim result == @queued()
+
+  @older[..] + @newer
+}
 
 pub fn EventQueue.size(self) -> Size { @older.size + @newer.size }
 
 pub fn EventQueue.has_overflowed(self) -> Bool { @overflow is not :clear }
 
-pub fn EventQueue.add(edit self, change: Change) {
+// Whether this queue has all the events that it had before, followed by as many of these changes as
+// there was room for. If any was left out, that's a loss that has yet to be announced.
+pub spec fn EventQueue.has_added(self, changes: [Change], before: EventQueue) -> Bool {
+  had = before.queued().size
+  added = min(changes.size, before.capacity - had)
+  @capacity == before.capacity
+    and @queued().size == had + added
+    and before.queued().is_prefix_of(@queued())
+    and (every i in 0..added { @queued()[had + i].change == changes[i] })
+    and @overflow == if added < changes.size { :unannounced } else { before.overflow }
+}
+
+pub fn EventQueue.add_all(edit self, changes: [Change]) {
+  claim @has_added(changes, old self)
+
+  for done, change in changes {
+    invariant @has_added(changes[..done], old self)
+
+    @add(change)
+  }
+}
+
+fn EventQueue.add(edit self, change: Change) {
   // A change joins the end of the queue if there's room, and otherwise its loss is recorded.
   claim if old @events().size < @capacity {
     @events() == old @events() + [Event { id: old @next_id, change }] and @overflow == old @overflow

@@ -4,6 +4,7 @@ import shared_state { SharedState, Table, Visitor }
 import tasks
 import ./application { Request, Response }
 import ./controls
+import ./events { Change }
 import ./gate
 import ./instruction { Instruction, Misfit }
 import ./link { Address }
@@ -23,23 +24,31 @@ pub type Outstation {
   pub readonly plant: Plant,
   pub readonly sessions: Table<Address, Session>,
   pub readonly elapsed: Duration = 0s,
+  // The scenario's masters. A proof knows nothing of what `sessions.keys()` returns.
+  masters: Frozen<Set<Address>>,
   watcher: Watcher,
   script: Frozen<List<Cue>>,  // in order of time
   cues_done: Size = 0,
   last_connection: ConnectionId = 0,
 }
+  claim every method { identical(@masters, old @masters) }
 
 // The master has since used a newer connection.
 pub data Superseded {}
 
 pub fn Outstation.new(scenario: Scenario) -> Outstation {
+  claim every master in scenario.dnp3.masters {
+    result.masters.has(master) and result.sessions.has(master)
+  }
+
+  masters = Frozen.of(Set.of(scenario.dnp3.masters))
   var sessions = Table<Address, Session>()
   for master in scenario.dnp3.masters { sessions.put(master, Session(scenario.dnp3)) }
 
   script = Frozen.of(scenario.script.sorted_by(cue => cue.at_seconds))
   dam = Plant(scenario)
   watcher = Watcher(scenario.dnp3.deadbands, points.read_all(dam))
-  var station = Outstation { plant: dam, sessions, watcher, script }
+  var station = Outstation { plant: dam, sessions, masters, watcher, script }
   station.follow_script()
   station
 }
@@ -50,8 +59,23 @@ pub fn share(scenario: Scenario) -> SharedState<Outstation> {
   shared_state.new(Outstation(scenario), Outstation.visit_tables)
 }
 
+// Whether this master's session has been given these changes, and is otherwise as it was.
+spec fn Outstation.has_told(self, master: Address, changes: [Change], before: Outstation) -> Bool {
+  was = before.sessions.get(master) else return true
+  @sessions.get(master) is some(session) and session.has_recorded(changes, was)
+}
+
+// Whether all that's news in the dam has gone to every master, leaving aside the one that's asking.
+spec fn Outstation.has_reported(self, before: Outstation, time: Moment, asking: Address?) -> Bool {
+  present = points.read_all(@plant)
+  @watcher.has_noted(present, before.watcher) and every master in @masters {
+    asking == master or @has_told(master, before.watcher.news(present, time), before)
+  }
+}
+
 pub fn Outstation.step(edit self, time: Moment) {
   claim @plant.coasted_from(old @plant)
+  claim @has_reported(old self, time, none)
 
   @plant.step()
   @elapsed += gate.step_time
@@ -61,6 +85,7 @@ pub fn Outstation.step(edit self, time: Moment) {
 
 pub fn Outstation.follow(edit self, action: Instruction, time: Moment) fails Misfit {
   claim @plant.coasted_from(old @plant)
+  claim if succeeds { @has_reported(old self, time, none) } else { identical(self, old self) }
 
   @plant.follow(action)
   @record_changes(time)
@@ -68,16 +93,27 @@ pub fn Outstation.follow(edit self, action: Instruction, time: Moment) fails Mis
 
 // Call this after anything that changes the plant.
 fn Outstation.record_changes(edit self, time: Moment) {
+  claim @has_reported(old self, time, none)
+
   changes = @watcher.scan(points.read_all(@plant), time)
   if changes.is_empty() { return }
 
-  for master in @sessions.keys() {
-    edit session = @sessions.at_to_edit(master)
-    for change in changes { session.record(change) }
+  for master in @masters {
+    invariant every other in @masters {
+      if _rest.has(other) {
+        identical(@sessions.get(other), old @sessions.get(other))
+      } else {
+        @has_told(other, changes, old self)
+      }
+    }
+
+    @sessions.at_to_edit(master).record(changes)
   }
 }
 
 fn Outstation.follow_script(edit self) {
+  claim @plant.coasted_from(old @plant)
+
   while @script.get(@cues_done) is some(cue) and cue.time() <= @elapsed {
     @plant.follow(cue.action) catch _ { panic("the script was checked as it was read") }
     @cues_done += 1

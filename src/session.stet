@@ -37,10 +37,17 @@ pub fn Session.new(dnp3: Dnp3) -> Session {
   Session { queue: EventQueue(dnp3.event_queue_size), select_timeout: dnp3.select_timeout() }
 }
 
-pub fn Session.record(edit self, change: Change) {
-  claim identical(self, Session { ..old self, queue: @queue })
+// Whether these changes have been added to the queue, and all else is as it was, such as the
+// selection and the fragment that's waiting to be confirmed.
+pub spec fn Session.has_recorded(self, changes: [Change], before: Session) -> Bool {
+  opaque
+  @queue.has_added(changes, before.queue) and identical(self, Session { ..before, queue: @queue })
+}
 
-  @queue.add(change)
+pub fn Session.record(edit self, changes: [Change]) {
+  claim @has_recorded(changes, old self)
+
+  @queue.add_all(changes)
 }
 
 // Moves the session to this connection, unless it's already on a newer one. A request that was

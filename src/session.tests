@@ -73,7 +73,7 @@ const poll = "01 02 01 06"
 
 fn Bench.raise_alarm(edit self, index: u16) {
   point = Point { kind: :binary_input, index, value: 1 }
-  @session.record(Change { class: :one, point, time: Moment.epoch() })
+  @session.record([Change { class: :one, point, time: Moment.epoch() }])
 }
 
 test "an event is sent until it's confirmed, with the right sequence number" {
