@@ -44,7 +44,11 @@ pub fn EventQueue.events(self) -> List<Event> {
 
 pub fn EventQueue.size(self) -> Size { @older.size + @newer.size }
 
-pub fn EventQueue.has_overflowed(self) -> Bool { @overflow is not :clear }
+pub fn EventQueue.has_overflowed(self) -> Bool {
+  claim result == (@overflow is :unannounced | :announced)
+
+  @overflow is not :clear
+}
 
 // Whether this queue has all the events that it had before, followed by as many of these changes as
 // there was room for. If any was left out, that's a loss that has yet to be announced.

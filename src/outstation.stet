@@ -11,7 +11,8 @@ import ./link { Address }
 import ./plant { Plant }
 import ./points
 import ./scenario { Cue, Scenario }
-import ./session { ConnectionId, Session }
+import ./session { ConnectionId, Session, Superseded }
+import ./turn { Turn }
 import ./watcher { Watcher }
 
 pub shared port Shared = SharedState<Outstation>
@@ -32,9 +33,6 @@ pub type Outstation {
   last_connection: ConnectionId = 0,
 }
   claim every method { identical(@masters, old @masters) }
-
-// The master has since used a newer connection.
-pub data Superseded {}
 
 pub fn Outstation.new(scenario: Scenario) -> Outstation {
   claim every master in scenario.dnp3.masters {
@@ -93,7 +91,8 @@ pub fn Outstation.follow(edit self, action: Instruction, time: Moment) fails Mis
 
 // Call this after anything that changes the plant.
 fn Outstation.record_changes(edit self, time: Moment) {
-  claim @has_reported(old self, time, none)
+  claim points.read_all(@plant) returns _
+  claim @has_reported(old self, time, none) and identical(@plant, old @plant)
 
   changes = @watcher.scan(points.read_all(@plant), time)
   if changes.is_empty() { return }
@@ -125,8 +124,8 @@ pub fn Outstation.connect(edit self) -> ConnectionId {
   @last_connection
 }
 
-// `master` has to be one of the scenario's. Selections expire by `now`, so that setting the
-// machine's clock can't revive one, and events are stamped with `time`.
+// Selections expire by `now`, so that setting the machine's clock can't revive one, and events are
+// stamped with `time`.
 pub fn Outstation.handle(
   edit self,
   master: Address,
@@ -135,29 +134,67 @@ pub fn Outstation.handle(
   now: MonotonicTime,
   time: Moment,
 ) -> Response? fails Superseded {
-  // The dam only changes for a selection that this master made, on this connection.
-  claim identical(@plant, old @plant)
-    or (old @sessions.get(master) is some(own)
-      and own.connection == connection
-      and own.has_selected(request, now))
+  require @masters.has(master), @sessions.has(master)
 
-  // Such an operate is carried out, and gives just the selected orders to just the selected gates.
-  claim if old @sessions.get(master) is some(own)
-      and own.connection == connection
-      and own.has_selected(request, now) {
-    succeeds and controls.was_obeyed(request.objects, @plant, old @plant)
+  spec before = (old @sessions).at(master)
+  spec dam_before = old @plant
+
+  // Only a request on an abandoned connection is refused, and it changes nothing.
+  claim fails == before.has_abandoned(connection)
+  claim if fails {
+    identical(@sessions.at(master), before) and identical(@plant, dam_before)
   }
 
-  // Nobody's poll or confirmation touches another master's events.
-  claim if request.function is not :operate {
-    every other: Address {
-      other == master or identical(@sessions.get(other), old @sessions.get(other))
+  // Any other keeps the rules for selections, retransmissions, confirmations and overflow.
+  claim if succeeds {
+    after = @sessions.at(master)
+    this = Turn {
+      connection,
+      request,
+      now,
+      response: result,
+      before,
+      after,
+      dam_before,
+      dam_after: @plant,
+    }
+
+    if this.changed_the_dam() {
+      this.keeps_the_rules((old @watcher).news(points.read_all(@plant), time))
+    } else {
+      this.keeps_the_rules([])
     }
   }
 
-  edit session = @sessions.at_to_edit(master)
-  if not session.attach(connection) { fail Superseded {} }
-  response = session.handle(request, edit @plant, now)
-  if request.function is :operate { @record_changes(time) }
+  // What an operate changes is reported to the other masters. Nothing else touches their sessions.
+  claim if identical(@plant, dam_before) {
+    identical(@watcher, old @watcher) and every other: Address {
+      other == master or identical(@sessions.get(other), old @sessions.get(other))
+    }
+  } else {
+    @has_reported(old self, time, master)
+  }
+
+  gates = copy @plant.gates
+  response = @sessions.at_to_edit(master).take_turn(connection, request, edit @plant, now)
+  if @plant.gates == gates { return response }
+
+  spec after = @sessions.at(master)
+  spec answered = Turn {
+    connection,
+    request,
+    now,
+    response,
+    before,
+    after,
+    dam_before,
+    dam_after: @plant,
+  }
+
+  prove answered.keeps_the_rules([]) and answered.changed_the_dam()
+  @record_changes(time)
+  spec news = (old @watcher).news(points.read_all(@plant), time)
+  prove @sessions.at(master).has_recorded(news, after)
+  proof turn.recording_keeps_the_rules(answered, news, @sessions.at(master))
   response
 }

@@ -1,4 +1,6 @@
 import json
+import ./hex
+import ./rig { Rig, Who }
 import ./samples
 
 const flood: [u8] = embed "../scenarios/flood.json"
@@ -45,4 +47,19 @@ test "the flood that comes with the program overtops the dam, unless the trainee
 
   station.run_for(24m)
   expect station.plant.is_overtopping() == not is_handled
+}
+
+fn ask(edit rig: Rig, who: Who, request: Str) -> Text {
+  hex.text(rig.send(who, hex.bytes(request)))
+}
+
+test "if an operate's own event is lost, each master's next response says so" {
+  var rig = Rig(queue_size: 2)
+  rig.station.follow(:fault(2, :power), Moment.epoch())
+  rig.station.follow(:repair(2, :power), Moment.epoch())
+  control = "29 02 17 01 00 f4 01 00"
+  expect ask(edit rig, :first, "c0 03 {control}") == "c0 81 82 00 {control}"
+  expect ask(edit rig, :first, "c1 04 {control}") == "c1 81 82 00 {control}"
+  expect ask(edit rig, :first, "c1 04 {control}") == "c1 81 82 08 {control}"
+  expect ask(edit rig, :second, "c0 15") == "c0 81 82 08"
 }

@@ -14,8 +14,9 @@ pub data Rig {
   elapsed: Duration = 0s,
 }
 
-pub fn Rig.new() -> Rig {
-  dnp3 = `"dnp3": { "masters": [1, 2], "event_queue_size": 300, "select_timeout_seconds": 2 }`
+pub fn Rig.new(queue_size: Int = 300) -> Rig {
+  settings = `"masters": [1, 2], "select_timeout_seconds": 2`
+  dnp3 = "\"dnp3\": \{ {settings}, \"event_queue_size\": {queue_size} }"
   var rig = Rig { station: Outstation(samples.scenario(dnp3)) }
   for _ in Who.all { rig.connections.push(rig.station.connect()) }
 

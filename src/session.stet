@@ -8,6 +8,7 @@ import ./plant { Plant }
 import ./points
 import ./reads
 import ./scenario { Dnp3 }
+import ./turn { Turn }
 
 // Writing these objects clears the restart indication: group 80, variation 1, bit 7, set to 0.
 const clear_restart: [u8] = [80, 1, 0x00, 7, 7, 0]
@@ -22,7 +23,7 @@ data Exchange { request: Request, reply: Reply, selected_at: MonotonicTime? = no
 pub data Selection { request: Request, made_at: MonotonicTime }
 
 // A fragment of a read's response that the master has yet to confirm, and the parts that follow it.
-data Transfer { sent: Reply, event_ids: Set<EventId>, rest: List<Part> }
+pub data Transfer { sent: Reply, event_ids: Set<EventId>, rest: List<Part> }
 
 pub type Session {
   pub readonly queue: EventQueue,
@@ -30,8 +31,12 @@ pub type Session {
   select_timeout: Duration,
   has_restarted: Bool = true,
   last: Exchange? = none,
-  transfer: Transfer? = none,
+  pub readonly transfer: Transfer? = none,
 }
+  claim @transfer is none or may_be_read(@last)
+
+// `last` is none while a request is being carried out.
+spec fn may_be_read(last: Exchange?) -> Bool { last is none or last?.request.function == :read }
 
 pub fn Session.new(dnp3: Dnp3) -> Session {
   Session { queue: EventQueue(dnp3.event_queue_size), select_timeout: dnp3.select_timeout() }
@@ -52,7 +57,7 @@ pub fn Session.record(edit self, changes: [Change]) {
 
 // Moves the session to this connection, unless it's already on a newer one. A request that was
 // held up on an abandoned connection could otherwise act long after the master gave up on it.
-pub fn Session.attach(edit self, connection: ConnectionId) -> Bool {
+fn Session.attach(edit self, connection: ConnectionId) -> Bool {
   // A reconnect keeps the events, and cancels the selection.
   claim identical(@queue, old @queue)
   claim if result and old @connection != connection { @selection() is none and @transfer is none }
@@ -83,17 +88,55 @@ pub spec fn Session.has_selected(self, request: Request, now: MonotonicTime) -> 
     and now - selection.made_at < @select_timeout
 }
 
+// The reply to this master's latest request, if that was this one.
+pub spec fn Session.kept_reply_to(self, request: Request) -> Reply? {
+  if @last is some(last) and last.request == request { last.reply } else { none }
+}
+
+pub spec fn Session.has_latest_request_of(self, other: Session) -> Bool { @last == other.last }
+
 // Whether this request confirms the fragment that the master was last asked to confirm.
-spec fn Session.is_confirmed_by(self, request: Request) -> Bool {
+pub spec fn Session.is_confirmed_by(self, request: Request) -> Bool {
   request.function is :confirm and @transfer?.sent.sequence == request.sequence
 }
 
-pub fn Session.handle(
+pub spec fn Session.has_abandoned(self, connection: ConnectionId) -> Bool {
+  @connection is some(newest) and connection < newest
+}
+
+// The master has since used a newer connection.
+pub data Superseded {}
+
+pub fn Session.take_turn(
   edit self,
+  connection: ConnectionId,
   request: Request,
   edit plant: Plant,
   now: MonotonicTime,
-) -> Response? {
+) -> Response? fails Superseded {
+  claim fails == (old self).has_abandoned(connection)
+  claim if fails {
+    identical(self, old self) and identical(plant, old plant)
+  } else {
+    Turn {
+      connection,
+      request,
+      now,
+      response: result,
+      before: old self,
+      after: self,
+      dam_before: old plant,
+      dam_after: plant,
+    }.keeps_the_rules([])
+  }
+
+  claim plant.has_lake_of(old plant)
+
+  if not @attach(connection) { fail Superseded {} }
+  @handle(request, edit plant, now)
+}
+
+fn Session.handle(edit self, request: Request, edit plant: Plant, now: MonotonicTime) -> Response? {
   // Nothing but a matching operate changes the dam, and an operate uses the selection up.
   claim if not (old self).has_selected(request, now) { identical(plant, old plant) }
   claim if request.function is :operate { @selection() is none }
@@ -106,6 +149,12 @@ pub fn Session.handle(
   // A selection comes from a select request, and its time is that request's.
   claim if @selection() is some(selection) and @selection() != (old self).selection() {
     request.function is :select and selection.request == request and selection.made_at == now
+  }
+
+  claim if request.function is :confirm {
+    @last == old @last
+  } else {
+    @last?.reply == result?.reply
   }
 
   // A new select of orders that the gates would take is never turned down.
@@ -135,9 +184,9 @@ pub fn Session.handle(
     identical(self, old self) and result?.reply == last.reply
   }
 
-  // Only a fragment that has been sent can be waiting.
-  claim if @transfer is some(transfer) and not identical(@transfer, old @transfer) {
-    result?.reply == transfer.sent
+  // Only the latest fragment that has been sent can be waiting.
+  claim if @transfer is some(transfer) {
+    result?.reply == transfer.sent or (result is none and identical(@transfer, old @transfer))
   }
 
   // Events only leave the queue by a confirmation of their fragment, and the rest keep their order.
@@ -146,6 +195,9 @@ pub fn Session.handle(
   } else {
     @queue.events() == old @queue.events()
   }
+
+  claim if request.function is not :read | :confirm { identical(@queue, old @queue) }
+  claim @connection == old @connection
 
   // An overflow is in every response, until a fragment that came after the loss is confirmed.
   claim if result is some(response) {
@@ -156,6 +208,8 @@ pub fn Session.handle(
     (old self).is_confirmed_by(request) and old @queue.overflow is :announced
   }
 
+  claim if old @queue.overflow is :clear { @queue.overflow is :clear }
+  claim if @queue.overflow is :unannounced { old @queue.overflow is :unannounced }
   claim if old @queue.overflow is :unannounced and @queue.overflow is :announced {
     result is some(response) and response.reply.needs_confirm and @transfer?.sent == response.reply
   }
@@ -190,6 +244,8 @@ fn Session.carry_out(
   edit plant: Plant,
   now: MonotonicTime,
 ) -> Exchange? {
+  proved require @last is none
+
   sequence = request.sequence
   reply = match request.function {
     :confirm | :unanswered => return none
@@ -299,6 +355,8 @@ fn echo(request: Request, gate_count: Size, decide: fn(Control) -> Status) -> Re
 // ## Reads and confirmations
 
 fn Session.send_first_of(edit self, take parts: List<Part>, header: Reply) -> Reply {
+  proved require may_be_read(@last)
+
   part = parts.remove(0)
   is_final = parts.is_empty()
   needs_confirm = not is_final or not part.event_ids.is_empty() or @queue.has_overflowed()

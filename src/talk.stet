@@ -7,6 +7,7 @@ import ./channel { Channel }
 import ./link { Address, Frame }
 import ./outstation { Shared }
 import ./scenario { Dnp3 }
+import ./session { Superseded }
 
 pub const options: listener.Options = listener.Options {
   idle_timeout: 10m,  // Masters may poll slowly.
@@ -35,7 +36,7 @@ pub fn handle_connection(edit connection: listener.Connection, dnp3: Dnp3) {
     response = shared_state.change(
       Shared,
       (station, _) => station.handle(master, id, request, Clock.monotonic(), Clock.now()),
-    ) catch outstation.Superseded(_) {
+    ) catch Superseded(_) {
       return
     }
 
