@@ -101,7 +101,8 @@ pub fn Gate.obey(edit self, order: Order) fails Refusal {
 
 // Begins or ends a fault.
 pub fn Gate.set_fault(edit self, fault: Fault, is_present: Bool) {
-  claim @coasted_from(old self) and @position == old @position
+  claim @coasted_from(old self)
+  claim @stood_from(old self, is_present and fault is :power | :local)
 
   match fault {
     :jam => {
@@ -124,16 +125,25 @@ pub spec fn Gate.coasted_from(self, before: Gate) -> Bool {
     and (@target == before.target or @target == @position)
 }
 
+// Whether this gate is where it was, with the same speed, and has kept its order unless it's
+// halted.
+pub spec fn Gate.stood_from(self, before: Gate, is_halted: Bool) -> Bool {
+  (@speed, @position) == (before.speed, before.position)
+    and @target == if is_halted { @position } else { before.target }
+}
+
 // Whether this gate has taken one step at its full speed, or has arrived. A jammed one stays still.
-pub spec fn Gate.kept_pace_from(self, before: Gate) -> Bool {
-  if before.is_jammed { return @position == before.position }
+// Any other keeps its order, unless it's halted at the end of the step.
+pub spec fn Gate.kept_pace_from(self, before: Gate, is_halted: Bool) -> Bool {
+  if @speed != before.speed { return false }
+  if before.is_jammed { return @position == before.position and @target == @position }
   remaining = (before.target - before.position).abs()
-  @target == before.target
+  @target == (if is_halted { @position } else { before.target })
     and (@position - before.position).abs() == min(before.speed.units, remaining)
 }
 
 pub fn Gate.step(edit self) {
-  claim @coasted_from(old self) and @kept_pace_from(old self)
+  claim @coasted_from(old self) and @kept_pace_from(old self, false)
 
   if @is_jammed and not @is_at_rest() {
     @has_stalled = true

@@ -37,6 +37,11 @@ pub Instruction is Shown, FromText {
 
 fn gate_number(word: Str) -> GateNumber? { GateNumber.of(try word.parse_digits(10)) }
 
+// Whether this makes a gate forget its order. `index` counts from 0.
+pub spec fn Instruction.halts(self, index: Int) -> Bool {
+  self is :fault(number, :power | :local) and number == index + 1
+}
+
 pub table Misfit      | message: Str {
   no_such_gate        | "there's no such gate"
   level_outside_table | "that level is outside the rating table"

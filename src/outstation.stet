@@ -33,6 +33,8 @@ pub type Outstation {
   last_connection: ConnectionId = 0,
 }
   claim every method { identical(@masters, old @masters) }
+  // Nothing but a master's request sets a gate moving, whatever methods are added later.
+  claim every method except [handle] { @plant.coasted_from(old @plant) }
 
 pub fn Outstation.new(scenario: Scenario) -> Outstation {
   claim every master in scenario.dnp3.masters {
@@ -75,6 +77,12 @@ pub fn Outstation.step(edit self, time: Moment) {
   claim @plant.coasted_from(old @plant)
   claim @has_reported(old self, time, none)
 
+  // A gate moves at its full speed, and the script only halts it by a fault of its own that's due.
+  claim @elapsed == old @elapsed + 100ms and @has_run_cues_since(old @cues_done)
+  claim every i in 0..@plant.gates.size {
+    @plant.gates[i].kept_pace_from((old @plant.gates)[i], @has_cued_halt(i, old @cues_done))
+  }
+
   @plant.step()
   @elapsed += gate.step_time
   @follow_script()
@@ -84,6 +92,9 @@ pub fn Outstation.step(edit self, time: Moment) {
 pub fn Outstation.follow(edit self, action: Instruction, time: Moment) fails Misfit {
   claim @plant.coasted_from(old @plant)
   claim if succeeds { @has_reported(old self, time, none) } else { identical(self, old self) }
+  claim every i in 0..@plant.gates.size {
+    @plant.gates[i].stood_from((old @plant.gates)[i], succeeds and action.halts(i))
+  }
 
   @plant.follow(action)
   @record_changes(time)
@@ -110,16 +121,41 @@ fn Outstation.record_changes(edit self, time: Moment) {
   }
 }
 
+// Whether the cues from `first` on have been run, up to the first one that isn't due.
+spec fn Outstation.has_run_cues_since(self, first: Int) -> Bool {
+  first <= @cues_done
+    and not @is_cue_due(@cues_done)
+    and every at in first..@cues_done { @is_cue_due(at) }
+}
+
+spec fn Outstation.is_cue_due(self, at: Int) -> Bool {
+  @script.get(at) is some(cue) and cue.time() <= @elapsed
+}
+
+// Whether one of those cues halts this gate.
+spec fn Outstation.has_cued_halt(self, index: Int, first: Int) -> Bool {
+  any at in first..@cues_done { @script.get(at) is some(cue) and cue.action.halts(index) }
+}
+
 fn Outstation.follow_script(edit self) {
-  claim @plant.coasted_from(old @plant)
+  claim @plant.coasted_from(old @plant) and @has_run_cues_since(old @cues_done)
+  claim every i in 0..@plant.gates.size {
+    @plant.gates[i].stood_from((old @plant.gates)[i], @has_cued_halt(i, old @cues_done))
+  }
 
   while @script.get(@cues_done) is some(cue) and cue.time() <= @elapsed {
+    invariant every at in old @cues_done..@cues_done { @is_cue_due(at) }
+
     @plant.follow(cue.action) catch _ { panic("the script was checked as it was read") }
     @cues_done += 1
   }
 }
 
 pub fn Outstation.connect(edit self) -> ConnectionId {
+  // No two connections have the same number, and making one disturbs nobody.
+  claim result > old @last_connection
+  claim identical(self, Outstation { ..old self, last_connection: result })
+
   @last_connection += 1
   @last_connection
 }

@@ -47,6 +47,11 @@ pub spec fn Plant.coasted_from(self, before: Plant) -> Bool {
 
 pub fn Plant.follow(edit self, instruction: Instruction) fails Misfit {
   claim @coasted_from(old self)
+  claim if succeeds {
+    every i in 0..@gates.size { @gates[i].stood_from((old @gates)[i], instruction.halts(i)) }
+  } else {
+    identical(self, old self)
+  }
 
   if instruction.misfit_for(@gates.size, @rating) is some(misfit) { fail misfit }
   match instruction {
@@ -59,7 +64,7 @@ pub fn Plant.follow(edit self, instruction: Instruction) fails Misfit {
 
 pub fn Plant.step(edit self) {
   claim @coasted_from(old self)
-  claim every i in 0..@gates.size { @gates[i].kept_pace_from((old @gates)[i]) }
+  claim every i in 0..@gates.size { @gates[i].kept_pace_from((old @gates)[i], false) }
 
   gained = (@inflow - @outflow()) * gate.step_time.float_seconds()
   level = @level + gained / (@area * square_meters_per_km2)
