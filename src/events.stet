@@ -32,6 +32,17 @@ spec fn is_in_order(events: [Event], next_id: EventId) -> Bool {
   }
 }
 
+pub spec fn is_oldest_first(events: [Event]) -> Bool {
+  every i in 0..events.size {
+    every j in 0..i { events[j].id < events[i].id }
+  }
+}
+
+// Whether these are some of the queued events, each once and in order.
+pub spec fn are_drawn_from(events: [Event], queued: [Event]) -> Bool {
+  is_oldest_first(events) and every event in events { queued.has(event) }
+}
+
 pub fn EventQueue.new(capacity: Size) -> EventQueue { EventQueue { capacity } }
 
 pub spec fn EventQueue.queued(self) -> [Event] { @older[..] + @newer }

@@ -15,6 +15,11 @@ pub data Answer { parts: List<Part>, problem: Problem? }
 // A request that can't be parsed gets nothing. Otherwise it gets all that it names and that exists,
 // along with its first problem, since a master's usual poll may name objects that a dam lacks.
 pub fn answer(request: [u8], present: [Point], queued: [Event]) -> Answer {
+  claim result.parts.size > 0
+  claim if events.is_oldest_first(queued) {
+    events.are_drawn_from(objects.carried_by(result.parts), queued)
+  }
+
   headers = read_headers(request) catch problem {
     return Answer { parts: objects.pack([]), problem }
   }
@@ -49,12 +54,25 @@ type Choice {
 
 // Events go first, in the queue's order, so that the master ends up with the present values.
 fn Choice.items(self) -> List<Item> {
+  claim if events.is_oldest_first(@queued) {
+    events.are_drawn_from(objects.events_in(result), @queued)
+  }
+
   var items = List<Item>()
   for at, event in @queued {
+    invariant if events.is_oldest_first(@queued) {
+      events.are_drawn_from(objects.events_in(items), @queued[..at])
+    }
+
     if @event_formats[at] is some(format) { items.push(:event(format, event)) }
   }
 
-  for (format, point) in @values { items.push(:value(format, point)) }
+  spec chosen = objects.events_in(items)
+  for (format, point) in @values {
+    invariant objects.events_in(items) == chosen
+
+    items.push(:value(format, point))
+  }
 
   items
 }

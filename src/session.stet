@@ -1,7 +1,7 @@
 // All that the outstation remembers about one master, which outlasts that master's connections.
 import ./application { Indications, Problem, Reply, Request, Response, Sequence }
 import ./controls { Control, Status }
-import ./events { Change, EventId, EventQueue }
+import ./events { Change, Event, EventQueue }
 import ./gate { Refusal }
 import ./objects { Part }
 import ./plant { Plant }
@@ -23,7 +23,13 @@ data Exchange { request: Request, reply: Reply, selected_at: MonotonicTime? = no
 pub data Selection { request: Request, made_at: MonotonicTime }
 
 // A fragment of a read's response that the master has yet to confirm, and the parts that follow it.
-pub data Transfer { sent: Reply, event_ids: Set<EventId>, rest: List<Part> }
+pub data Transfer { sent: Reply, part: Part, rest: List<Part> }
+
+// Whether the part's bytes are what was sent, and all of the parts' events are still queued.
+spec fn Transfer.is_true_to(self, queue: EventQueue) -> Bool {
+  @sent.objects == @part.objects
+    and events.are_drawn_from(@part.events() + objects.carried_by(@rest), queue.queued())
+}
 
 pub type Session {
   pub readonly queue: EventQueue,
@@ -34,6 +40,7 @@ pub type Session {
   pub readonly transfer: Transfer? = none,
 }
   claim @transfer is none or may_be_read(@last)
+  claim if @transfer is some(transfer) { transfer.is_true_to(@queue) }
 
 // `last` is none while a request is being carried out.
 spec fn may_be_read(last: Exchange?) -> Bool { last is none or last?.request.function == :read }
@@ -132,6 +139,7 @@ pub fn Session.take_turn(
 
   claim plant.has_lake_of(old plant)
 
+  proof if @transfer is some(transfer) { ids_tell_events_apart(transfer.part, @queue.queued()) }
   if not @attach(connection) { fail Superseded {} }
   @handle(request, edit plant, now)
 }
@@ -191,7 +199,8 @@ fn Session.handle(edit self, request: Request, edit plant: Plant, now: Monotonic
 
   // Events only leave the queue by a confirmation of their fragment, and the rest keep their order.
   claim if (old self).is_confirmed_by(request) and old @transfer is some(transfer) {
-    @queue.events() == (old @queue.events()).filter(event => not transfer.event_ids.has(event.id))
+    @queue.events()
+      == (old @queue.events()).filter(event => not transfer.part.event_ids.has(event.id))
   } else {
     @queue.events() == old @queue.events()
   }
@@ -356,6 +365,7 @@ fn echo(request: Request, gate_count: Size, decide: fn(Control) -> Status) -> Re
 
 fn Session.send_first_of(edit self, take parts: List<Part>, header: Reply) -> Reply {
   proved require may_be_read(@last)
+  proved require events.are_drawn_from(objects.carried_by(parts), @queue.queued())
 
   part = parts.remove(0)
   is_final = parts.is_empty()
@@ -363,7 +373,7 @@ fn Session.send_first_of(edit self, take parts: List<Part>, header: Reply) -> Re
   reply = Reply { ..header, objects: part.objects, is_final, needs_confirm }
   if needs_confirm {
     @queue.announce()
-    @transfer = Transfer { sent: reply, event_ids: part.event_ids, rest: parts }
+    @transfer = Transfer { sent: reply, part, rest: parts }
   }
 
   reply
@@ -373,12 +383,30 @@ fn Session.send_first_of(edit self, take parts: List<Part>, header: Reply) -> Re
 fn Session.confirm(edit self, sequence: Sequence) -> Reply? {
   if @transfer?.sent.sequence != sequence { return none }
   transfer = try @transfer.take()
-  @queue.confirm(transfer.event_ids)
+  proof confirming_leaves_the_rest(
+    transfer.part,
+    objects.carried_by(transfer.rest),
+    @queue.queued(),
+  )
+  @queue.confirm(transfer.part.event_ids)
   if transfer.rest.is_empty() { return none }
   @send_first_of(transfer.rest, Reply {
     sequence: application.following(sequence),
     is_first: false,
   })
+}
+
+proof fn confirming_leaves_the_rest(part: Part, rest: [Event], queued: [Event]) {
+  require events.are_drawn_from(part.events() + rest, queued)
+  claim events.are_drawn_from(rest, queued.filter(event => not part.event_ids.has(event.id)))
+}
+
+proof fn ids_tell_events_apart(part: Part, queued: [Event]) {
+  require events.is_oldest_first(queued), events.are_drawn_from(part.events(), queued)
+  claim queued.filter(event => not part.event_ids.has(event.id))
+    == queued.filter(event => not part.events().has(event))
+
+  prove every event in queued { part.event_ids.has(event.id) == part.events().has(event) }
 }
 
 // ## Indications
@@ -396,7 +424,7 @@ fn Session.respond(self, reply: Reply) -> Response {
   // A master polls again if there are events, so those that this fragment carries don't count.
   var has_events = [false; 3]
   for event in @queue.events() {
-    is_carried = @transfer is some(transfer) and transfer.event_ids.has(event.id)
+    is_carried = @transfer is some(transfer) and transfer.part.event_ids.has(event.id)
     if not is_carried { has_events[Int(event.change.class)] = true }
   }
 

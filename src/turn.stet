@@ -80,13 +80,13 @@ spec fn Turn.never_acts_twice(self) -> Bool {
     and (identical(@after, @before) or not @is_on_same_connection())
 }
 
-// What an operate changes joins the queue. Events only leave it by a confirmation of their
-// fragment, and the rest keep their order.
+// What an operate changes joins the queue. A confirmation removes just the events that its
+// fragment's bytes spell. Nothing else removes any, and the rest keep their order.
 spec fn Turn.keeps_events(self, news: [Change]) -> Bool {
   if @changed_the_dam() { return @after.queue.has_added(news, @before.queue) }
   if @is_confirmation() and @before.transfer is some(transfer) {
     @after.queue.queued()
-      == @before.queue.queued().filter(event => not transfer.event_ids.has(event.id))
+      == @before.queue.queued().filter(event => not transfer.part.events().has(event))
   } else {
     @after.queue.queued() == @before.queue.queued()
   }
