@@ -48,6 +48,15 @@ pub data Request { sequence: Sequence, function: Function, objects: List<u8> = [
 // Returns none for a fragment that should be ignored. A request has to fit in one fragment, and
 // nothing unsolicited is ever sent, so there's nothing of that kind to confirm.
 pub fn parse_request(fragment: [u8]) -> Request? {
+  claim (result is not none) == (fragment.size >= 2 and fragment[0] / 16 is 0xc | 0xe)
+  claim if result is some(request) {
+    request.sequence == fragment[0] % 16
+      and request.objects == fragment[2..]
+      and (request.function is :confirm) == (fragment[1] == 0)
+      and (request.function is :select) == (fragment[1] == 3)
+      and (request.function is :operate) == (fragment[1] == 4)
+  }
+
   [control, code, ..] = fragment else return none
   if (control & (first_bit | final_bit | unsolicited_bit)) != (first_bit | final_bit) {
     return none
@@ -127,6 +136,11 @@ pub fn bit_if(condition: Bool, bit: u8) -> u8 {
 
 pub fn Response.encode(self) -> List<u8> {
   claim result.size <= transport.max_fragment_size
+
+  // The objects, the sequence number, the wish for a confirmation and an overflow all go out.
+  claim result.size >= 4 and result[4..] == @reply.objects and result[0] % 16 == @reply.sequence
+  claim ((result[0] & 0x20) != 0) == @reply.needs_confirm
+  claim ((result[3] & 0x08) != 0) == @indications.has_overflowed
 
   control = bit_if(@reply.is_first, first_bit)
     | bit_if(@reply.is_final, final_bit)

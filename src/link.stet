@@ -37,8 +37,33 @@ fn checked_block(block: [u8]) -> [u8]? {
   if block.le16(contents.size) == checksum(contents) { contents } else { none }
 }
 
+spec fn contents_of(block: [u8]) -> [u8] { block[..max(block.size - 2, 0)] }
+
+// Whether a block ends with the CRC of the rest of it.
+spec fn is_intact(block: [u8]) -> Bool {
+  2 <= block.size <= 18 and little_endian(block[block.size - 2..]) == checksum(contents_of(block))
+}
+
+spec fn carries(body: [u8], payload: [u8]) -> Bool {
+  blocks = body.chunks(18).remaining()
+  payload == blocks.flat_map(block => contents_of(block))
+    and every block in blocks { is_intact(block) }
+}
+
+// Whether these bytes are this frame, with every CRC right.
+spec fn spells(wire: [u8], frame: Frame) -> Bool {
+  10 <= wire.size <= 292
+    and is_intact(wire[..10])
+    and wire[..2] == [0x05, 0x64]
+    and wire[2] == 5 + frame.payload.size
+    and wire[3] == frame.control
+    and little_endian(wire[4..6]) == frame.destination
+    and little_endian(wire[6..8]) == frame.source
+    and carries(wire[10..], frame.payload)
+}
+
 fn checked_payload(body: [u8], size: Size) -> List<u8>? {
-  claim if result is some(payload) { payload.size == size }
+  claim if result is some(payload) { payload.size == size and carries(body, payload) }
 
   var payload = List<u8>()
   for block in body.chunks(block_size + crc_size) { payload.extend(try checked_block(block)) }
@@ -64,6 +89,9 @@ pub fn scan(input: [u8]) -> Scan {
   // The reader always gets further, and never past what has arrived.
   claim if result is :damaged(size) { 1 <= size <= input.size }
   claim if result is :frame(_, size) { 1 <= size <= input.size }
+
+  // A damaged frame is never taken for a frame, unless its CRCs are right by chance.
+  claim if result is :frame(frame, size) { spells(input[..size], frame) }
 
   // Noise is known at once, so that it isn't taken for a frame whose sender has stalled.
   if not start.starts_with(input.first_items(start.size)) { return :damaged(1) }
