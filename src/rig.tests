@@ -12,6 +12,7 @@ pub data Rig {
   connections: List<ConnectionId> = [],
   sequences: List<Int> = [14, 14],  // These soon wrap.
   elapsed: Duration = 0s,
+  time: Moment = Moment.epoch(),  // for the events that a request causes
 }
 
 pub fn Rig.new(queue_size: Int = 300) -> Rig {
@@ -27,7 +28,7 @@ pub fn Rig.send(edit self, who: Who, fragment: [u8]) -> List<u8> {
   request = application.parse_request(fragment) else panic("that isn't a request")
   now = MonotonicTime.distant_past() + @elapsed
   address = u16(Int(who) + 1)
-  response = @station.handle(address, @connections[Int(who)], request, now, Moment.epoch())
+  response = @station.handle(address, @connections[Int(who)], request, now, @time)
   (response else return []).encode()
 }
 
