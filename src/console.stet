@@ -29,7 +29,16 @@ pub const options: listener.Options = listener.Options {
   limits: outstation.change_limits,
 }
 
+spec fn is_admitted() -> Bool { auth_throttle.verify_token_text returned :valid(_) }
+
 pub fn handle_connection(edit connection: listener.Connection, tokens: config.Tokens) {
+  // Without the token, no command is run, and all that's sent is one of two fixed refusals.
+  claim before reply_to(_) { is_admitted() }
+  claim never uses Shared except [reply_to]
+  claim before listener.Connection.send(_, bytes) {
+    is_admitted() or bytes == "error: wrong token\n" or bytes == "error: try again later\n"
+  }
+
   connection.mark_idle()
   token = connection.read_line(max_line_size).utf8_lossy()
   match auth_throttle.verify_token_text(connection.socket, token, tokens) {

@@ -274,6 +274,14 @@ test "the console does nothing for someone without the token" with scenarios {
   })
 }
 
+test "a guess that's nearly the token gets the same refusal as any other" with scenarios {
+  guess: Text = each(token[..31], "{token}0", "{token[..31]}0", token.upper_ascii())
+  with_console(() => {
+    reply = write_bytes("instructor", "{guess}\nstatus\n", 5s)
+    expect reply.bytes() == "error: wrong token\n" and reply.is_closed()
+  })
+}
+
 test "even the briefest fault reaches the trainee as events" with scenarios {
   with_console(() => {
     expect type_line("{token}\nfault 1 local\nrepair 1 local") == "ok\nok\nok\n"
