@@ -1,7 +1,8 @@
 // These tests run the real main on a simulated network and clock.
 import tasks
 import server/scenarios {
-  checkpoint, close, connect_to, move_clock, run_command, send_sigterm, wait, write_bytes,
+  checkpoint, close, connect_to, main_host, move_clock, run_command, send_sigterm, wait,
+  write_bytes,
 }
 import ./hex
 import ./link { Frame }
@@ -251,12 +252,12 @@ test "a master may poll every 10 minutes, and pause for 30 seconds after each by
 
 const token = "0123456789abcdef0123456789abcdef"
 
-fn with_console(scene: fn()) {
+fn with_console(more: Str = "", scene: fn()) {
   flags = "--listen 127.0.0.1:8090 --console 127.0.0.1:9000 --scenario dam.json"
   scenarios.run(
     main,
     settings: "INSTRUCTOR_TOKEN={token} {flags}".words().list(),
-    files: [("dam.json", samples.scenario_json())],
+    files: [("dam.json", samples.scenario_json(more))],
     () => {
       connect_to("instructor", 9000)
       scene()
@@ -324,5 +325,68 @@ test "there's no console without a token" with scenarios {
   scenarios.run(main, autostart: false, files: [("dam.json", samples.scenario_json())], () => {
     result = run_command("--listen 127.0.0.1:8090 --console 127.0.0.1:9000 --scenario dam.json")
     expect result.exit_code == 2 and result.stderr.contains("INSTRUCTOR_TOKEN")
+  })
+}
+
+// ## Time and races
+
+test "events have the machine's time, from an instruction, an operate or a step" with scenarios {
+  with_console(() => {
+    instructed = Clock.now()
+    _ = type_line("{token}\nfault 2 power")
+    wait(3s)
+    _ = Master {}.ask("c0 03 {open_a_little} 00")
+    operated = Clock.now()
+    _ = Master {}.ask("c1 04 {open_a_little} 00")
+    wait(10s)
+
+    // The gate begins to open, leaves its sill and stops.
+    expected = [instructed, operated, operated, operated + 4.9s]
+    objects = hex.bytes(Master {}.ask("c2 01 02 02 06"))
+    expect objects.size == 9 + 9 * expected.size
+    for i, earliest in expected {
+      ms = (objects.le64(10 + 9 * i) else panic("cut short")) >> 16
+      expect 0 <= Int(ms) - earliest.ms() <= 100
+    }
+  })
+}
+
+test "if the machine stalls, a gate only makes up about a second of its travel" with scenarios {
+  // The gate opens by one unit a step. After the long stall, it takes the step that was overdue,
+  // the ten of the last second and the one that's due, as well as one on either side.
+  (stall, opening) = each((500ms, 8), (4s, 14))
+  with_server(() => {
+    _ = Master {}.ask("c0 03 {open_a_little} 00")
+    _ = Master {}.ask("c1 04 {open_a_little} 00")
+    main_host().pause(stall)
+    wait(stall + 150ms)
+    expect hex.bytes(Master {}.ask("c2 {read_opening}")).le16(11) == u16(opening)
+  })
+}
+
+// Polls and confirms, and returns the binary events' bytes.
+fn collect_events(master: Master, sequence: Int) -> List<u8> {
+  response = hex.bytes(master.ask("c{sequence} {poll}"))
+  expect master.ask("c{sequence} 00") == ""
+  if response.size > 4 { copy response[9..] } else { [] }
+}
+
+test "masters that poll while the instructor acts each get every event once" with scenarios {
+  with_console(`"dnp3": { "masters": [1, 2] }`, () => {
+    expect type_line(token) == "ok\n"
+    masters = [Master {}, Master { connection: "b", address: 2 }]
+    (_, early) = simulate(
+      only: [],
+      () => tasks.all(
+        () => for verb in ["fault", "repair", "fault"] {
+          expect type_line("{verb} 1 power") == "ok\n"
+        },
+        () => tasks.map(masters, master => collect_events(master, 0) + collect_events(master, 1)),
+      ),
+    )
+
+    for i, master in masters {
+      expect hex.text(early[i] + collect_events(master, 2)) == "07 00 81 07 00 01 07 00 81"
+    }
   })
 }

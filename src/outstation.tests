@@ -37,6 +37,15 @@ test "a change is queued with its time" {
   expect event.change.point.index == 15 and event.change.point.value == 1
 }
 
+test "a moving gate is reported at each deadband, and then wherever it stops" {
+  var station = Outstation(samples.scenario())
+  station.plant.order(0, :move_to(23))
+  station.run_for(5s)
+  reported = station.sessions.at(1).queue.events().map(event => event.change.point)
+  expect reported.filter(it => it.kind is :analog_input and it.index == 3).map(it => it.value)
+    == [10, 20, 23]
+}
+
 test "the flood that comes with the program overtops the dam, unless the trainee opens the gates" {
   var station = Outstation(json.decode_strict<Scenario>(flood))
   station.run_for(5m)

@@ -51,3 +51,18 @@ test "a failed sensor raises its alarm, and its reading is stuck and offline" {
     Point { kind: :analog_input, index: 3, value: 0, is_online: false, role: :changing_opening },
   ]
 }
+
+fn roles(kind: Kind) -> List<Role> {
+  var plant = Plant(samples.scenario())
+  plant.order(1, :move_to(500))
+  read_all(plant).filter(point => point.kind == kind).map(point => point.role)
+}
+
+test "each input has the class in README.md, and the right deadband" {
+  of_gate: List<Class?> = [:two, :two, :two, :two, :one, :one, :one, :one]
+  of_lake: List<Class?> = [:one, :one]
+  expect roles(:binary_input).map(role => role.class) == of_lake + of_gate + of_gate
+  expect roles(:analog_input).all(role => role.class == :three)
+  expect roles(:analog_input)
+    == [:level, :flow, :flow, :steady_opening, :flow, :changing_opening, :flow]
+}
