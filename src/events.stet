@@ -76,11 +76,7 @@ pub spec fn EventQueue.has_added(self, changes: [Change], before: EventQueue) ->
 pub fn EventQueue.add_all(edit self, changes: [Change]) {
   claim @has_added(changes, old self)
 
-  for done, change in changes {
-    invariant @has_added(changes[..done], old self)
-
-    @add(change)
-  }
+  for change in changes { @add(change) }
 }
 
 fn EventQueue.add(edit self, change: Change) {

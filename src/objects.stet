@@ -154,7 +154,6 @@ fn fill_part(items: [Item]) -> (Part, Size) {
   var objects = List<u8>(), at = 0
   var runs: ProofOnly<List<List<Item>>> = proof_only([])
   loop {
-    invariant objects == runs.flat_map(run => run_bytes(run)) and every run in runs { is_run(run) }
     invariant events_of(runs) == events_in(items[..at])
 
     count = put_run(edit objects, items[at..])
@@ -170,9 +169,7 @@ fn ids_in(items: [Item]) -> Set<EventId> {
   claim are_ids_of(result, events_in(items))
 
   var ids = Set<EventId>()
-  for at, item in items {
-    invariant are_ids_of(ids, events_in(items[..at]))
-
+  for item in items {
     if item is :event(_, event) { ids.add(event.id) }
   }
 

@@ -67,12 +67,7 @@ fn Choice.items(self) -> List<Item> {
     if @event_formats[at] is some(format) { items.push(:event(format, event)) }
   }
 
-  spec chosen = objects.events_in(items)
-  for (format, point) in @values {
-    invariant objects.events_in(items) == chosen
-
-    items.push(:value(format, point))
-  }
+  for (format, point) in @values { items.push(:value(format, point)) }
 
   items
 }

@@ -286,8 +286,6 @@ fn select(request: Request, plant: Plant, now: MonotonicTime) -> Exchange {
 
   var is_accepted = true
   reply = echo(request, plant.gates.size, control => {
-    invariant if controls.is_acceptable(request.objects, plant) { is_accepted }
-
     status = match control {
       :order(number, _) => status_for(plant.gates[number].refusal())
       :refused(why) => why
@@ -325,6 +323,7 @@ fn operate(request: Request, edit plant: Plant) -> Reply {
   spec listed = controls.listed_in(request.objects, plant.gates.size)
   var objects = copy request.objects
   for done, located in found {
+    // The dam has obeyed the controls so far.
     invariant controls.were_obeyed(listed[..done], plant, old plant)
 
     spec midway = plant

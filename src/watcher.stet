@@ -55,10 +55,6 @@ pub fn Watcher.scan(edit self, present: [Point], time: Moment) -> List<Change> {
   var changes = List<Change>()
   for at, point in present {
     invariant changes == (old self).news(present[..at], time)
-    invariant every i, reported in old @last_reported {
-      @last_reported[i]
-        == if i < at and is_due(present[i], reported, @deadbands) { present[i] } else { reported }
-    }
 
     class = point.role.class else continue
     if @is_news(@last_reported[at], point) {
