@@ -41,6 +41,9 @@ pub type Session {
 }
   claim @transfer is none or may_be_read(@last)
   claim if @transfer is some(transfer) { transfer.is_true_to(@queue) }
+  claim every method {
+    @select_timeout == old @select_timeout and @queue.capacity == old @queue.capacity
+  }
 
 // `last` is none while a request is being carried out.
 spec fn may_be_read(last: Exchange?) -> Bool { last is none or last?.request.function == :read }

@@ -52,7 +52,7 @@ spec fn Turn.obeys_just_the_selection(self) -> Bool {
 spec fn Turn.selects_just_when_asked(self) -> Bool {
   selection = @after.selection()
     else return @request.function is not :select
-      or @before.kept_reply_to(@request) is not none
+      or (@is_on_same_connection() and @before.kept_reply_to(@request) is not none)
       or not controls.is_acceptable(@request.objects, @dam_before)
 
   if @is_on_same_connection() and @before.selection() == selection {
@@ -66,7 +66,10 @@ spec fn Turn.selects_just_when_asked(self) -> Bool {
 // afresh after a reconnect, and so is a read unless its first fragment is waiting to be confirmed.
 spec fn Turn.never_acts_twice(self) -> Bool {
   if @request.function is :confirm {
-    return @after.has_latest_request_of(@before) or not @is_on_same_connection()
+    if @is_on_same_connection() { return @after.has_latest_request_of(@before) }
+    return every earlier: Request {
+      earlier.function is :select or @after.kept_reply_to(earlier) == @before.kept_reply_to(earlier)
+    }
   }
 
   if @after.kept_reply_to(@request) != @response?.reply { return false }
