@@ -14,7 +14,7 @@
 6. A damaged, incomplete or misaddressed message does nothing, and doesn't stop the exercise for anyone else.
 
 ## Other rules
-- A selection is cancelled by any other request from its master, including a poll or an operate that doesn't match. A repeated select doesn't restart its timer. A matching operate that's late gets TIMEOUT, and any other gets NO_SELECT.
+- A selection is cancelled by any other request from its master, including a poll or an operate that doesn't match, but not by a confirmation. A repeated select doesn't restart its timer. A matching operate that's late gets TIMEOUT, and any other gets NO_SELECT.
 - A select with several controls selects nothing unless all are accepted. At the operate, each is carried out in order and gets its own status: LOCAL in local control, and HARDWARE_ERROR with no power.
 - Masters don't lock each other out. If two operate the same gate, the later order stands.
 - A retransmission is a request that's the same as the master's latest, with the same sequence number. A select and its operate that are both sent again are a new command, as in DNP3.
@@ -25,6 +25,6 @@
 - Events come before present values, in the order that they happened, whatever order a read names them in. A point or an event that's named twice is sent once.
 - A read gets whatever exists of what it names, and an error indication for the rest.
 - An analog input has an event when it moves by its deadband, and also when a gate stops, a flow falls to zero or a sensor fails or is repaired. Events have the machine's time.
-- Frames that are damaged, or are from or for an unlisted address, get no reply. A connection is closed if it doesn't begin with 05 64, or is silent for 10 minutes, or for 30 seconds within a frame.
-- The exercise begins when the program starts, and moves in steps of 100 ms. If the machine stalls for more than a second, the exercise waits for it. Script entries with the same time go in the file's order.
+- Frames that are damaged, or are from or for an unlisted address, get no reply. A connection is closed if it doesn't begin with 05 64, or is silent for 10 minutes, or for 30 seconds within a frame. Noise or a damaged frame doesn't shorten the 10 minutes, unless it ends as a frame could begin.
+- The exercise begins when the program starts, and moves in steps of 100 ms. If the machine stalls for more than a second, the exercise waits for it. Script entries with the same time go in the file's order. Points are read once at the end of a step, so a fault that the script begins and repairs at the same time raises no alarm.
 - Levels are within 100,000 m of zero, and flows are at most 1,000,000 m³/s, so that every reading fits in 32 bits.
