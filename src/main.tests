@@ -95,6 +95,16 @@ test "once a master uses a newer connection, its older one is refused" with scen
   })
 }
 
+test "an older connection is refused even if its first bytes were held up" with scenarios {
+  with_server(() => {
+    expect send("older", []) == []
+    newer = Master { connection: "newer" }
+    expect newer.ask("c0 15") == "c0 81 80 00"
+    expect Master { connection: "older" }.ask("c0 03 {open_a_little} 00") == "closed"
+    expect newer.ask("c1 15") == "c1 81 80 00"
+  })
+}
+
 test "a request may come in several segments" with scenarios {
   with_server(() => {
     request = "c0 01" + " 1e 01 00 00 00".repeat(100)
