@@ -105,6 +105,41 @@ test "an older connection is refused even if its first bytes were held up" with 
   })
 }
 
+type Line = a | b | c
+type Traffic = nothing | half_a_start | link_status | request
+type Steps = List<(Line, Traffic)> where it.size <= 50  // These end before any timeout.
+
+test "a master's requests are answered unless it has used a connection that it opened later" (
+  steps: Steps,
+) with scenarios {
+  with_server(() => {
+    wire = Master {}.frames("c0 15")[0]
+    var opened_at = Map<Line, Int>(), begun = Set<Line>(), newest_used = 0
+    for now, (line, traffic) in steps {
+      opened = copy opened_at.get_or_insert(line, now)
+
+      // A connection that has begun a request can only finish it.
+      sent = if begun.swap_remove(line) { 1 } else { 0 }
+      match if sent > 0 { Traffic.request } else { traffic } {
+        :nothing => { expect send(line.name, []) == [] }
+        :half_a_start => { expect send(line.name, wire[..1]) == [] and begun.add(line) }
+        :link_status => { expect send(line.name, status_request()) == status_reply() }
+        :request => {
+          reply = Master { connection: line.name }.send(wire[sent..])
+          if opened >= newest_used {
+            expect reply == "c0 81 80 00"
+            newest_used = opened
+          } else {
+            expect reply == "closed"
+            close(line.name)
+            opened_at.swap_remove(line)
+          }
+        }
+      }
+    }
+  })
+}
+
 test "a request may come in several segments" with scenarios {
   with_server(() => {
     request = "c0 01" + " 1e 01 00 00 00".repeat(100)
