@@ -18,11 +18,13 @@ pub const options: listener.Options = listener.Options {
 }
 
 pub fn handle_connection(edit connection: listener.Connection, dnp3: Dnp3) {
+  // This comes before any wait, or an abandoned connection whose bytes are late would seem newer.
+  id = shared_state.change(Shared, (station, _) => station.connect())
+
   // Skipping noise would let a client of some other protocol smuggle a frame in.
   connection.mark_idle()
   if connection.peek(link.start.size) != link.start { return }
 
-  id = shared_state.change(Shared, (station, _) => station.connect())
   var channels = Map.of(dnp3.masters, master => (master, Channel(dnp3.outstation, master)))
   loop {
     connection.mark_idle()
