@@ -37,6 +37,20 @@ test "a change is queued with its time" {
   expect event.change.point.index == 15 and event.change.point.value == 1
 }
 
+test "however brief a scripted fault is, its alarm is reported" {
+  (fault, begins, ends, index) =
+    each(("power", "1", "1", 7), ("power", "0", "0.1", 7), ("jam", "1", "1.1", 6))
+  cues = [(begins, "fault"), (ends, "repair")].map(
+    ((at, verb)) => "\{ \"at_seconds\": {at}, \"action\": \"{verb} 1 {fault}\" }"
+  )
+  var station = Outstation(samples.scenario("\"script\": [{cues.join(", ")}]"))
+  station.plant.order(0, :move_to(500)) catch _ {}  // It may have no power yet.
+  station.run_for(2s)
+  alarms = station.sessions.at(1).queue.events().filter(event => event.change.class == :one)
+  expect alarms.map(it => (Int(it.change.point.index), Int(it.change.point.value)))
+    == [(index, 1), (index, 0)]
+}
+
 test "a moving gate is reported at each deadband, and then wherever it stops" {
   var station = Outstation(samples.scenario())
   station.plant.order(0, :move_to(23))
