@@ -10,9 +10,13 @@ import server/config
 import server/listener
 import ./console
 import ./gate
-import ./outstation { Shared }
+import ./outstation { Outstation, Shared }
+import ./plant { Plant }
 import ./scenario { Dnp3, Scenario }
 import ./talk
+
+// Whoever gives an instruction, what it changes is reported before anything can undo that.
+claim never uses Plant.follow except [Outstation.follow]
 
 data Options is cli.Cli {
   listen: net.Address,    // where masters connect

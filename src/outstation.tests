@@ -51,6 +51,39 @@ test "however brief a scripted fault is, its alarm is reported" {
     == [(index, 1), (index, 0)]
 }
 
+type Tick = Int where 0 <= it <= 4
+type Act = fault(gate.Fault) | repair(gate.Fault) | raise_lake | lower_lake | flood | drought
+
+table command_for(act: Act) -> Text {
+  :fault(kind)  => "fault 1 {kind.name}"
+  :repair(kind) => "repair 1 {kind.name}"
+  :raise_lake   => "level 110"
+  :lower_lake   => "level 107.99"
+  :flood        => "inflow 1000000"
+  :drought      => "inflow 0"
+}
+
+test "a script gives the same events as its commands do at the console" (cues: List<(Tick, Act)>) {
+  entries =
+    cues.map(((at, act)) => "\{ \"at_seconds\": 0.{at}, \"action\": \"{command_for(act)}\" }")
+  var scripted = Outstation(samples.scenario("\"script\": [{entries.join(", ")}]"))
+  var by_hand = Outstation(samples.scenario())
+  for tick in 0..=5 {
+    for (_, act) in cues.filter(cue => cue.0 == tick) {
+      action = Instruction.read(command_for(act)) else panic("that isn't a command")
+      by_hand.follow(action, Moment.epoch() + by_hand.elapsed)
+    }
+
+    expect scripted.sessions.at(1).queue.events() == by_hand.sessions.at(1).queue.events()
+
+    // The gate is kept on the move, unless it refuses.
+    scripted.plant.order(0, :move_to(1000)) catch _ {}
+    by_hand.plant.order(0, :move_to(1000)) catch _ {}
+    scripted.run_for(gate.step_time)
+    by_hand.run_for(gate.step_time)
+  }
+}
+
 test "a moving gate is reported at each deadband, and then wherever it stops" {
   var station = Outstation(samples.scenario())
   station.plant.order(0, :move_to(23))
