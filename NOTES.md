@@ -26,5 +26,5 @@
 - A read gets whatever exists of what it names, and an error indication for the rest.
 - An analog input has an event when it moves by its deadband, and also when a gate stops, a flow falls to zero or a sensor fails or is repaired. Events have the machine's time.
 - Frames that are damaged, or are from or for an unlisted address, get no reply. A connection is closed if it doesn't begin with 05 64, or is silent for 10 minutes, or for 30 seconds within a frame. Noise or a damaged frame doesn't shorten the 10 minutes, unless it ends as a frame could begin.
-- The exercise begins when the program starts, and moves in steps of 100 ms. If the machine stalls for more than a second, the exercise waits for it. Script entries with the same time go in the file's order. Points are read once at the end of a step, so a fault that the script begins and repairs at the same time raises no alarm.
+- The exercise begins when the program starts, and moves in steps of 100 ms. If the machine stalls for more than a second, the exercise waits for it. Script entries with the same time go in the file's order. Each gives the events that it would at the console, however soon it's undone.
 - Levels are within 100,000 m of zero, and flows are at most 1,000,000 m³/s, so that every reading fits in 32 bits.

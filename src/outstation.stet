@@ -35,7 +35,7 @@ pub type Outstation {
   // Nothing but a master's request sets a gate moving, whatever methods are added later.
   claim every method except [handle] { @plant.coasted_from(old @plant) }
 
-pub fn Outstation.new(scenario: Scenario) -> Outstation {
+pub fn Outstation.new(scenario: Scenario, time: Moment) -> Outstation {
   claim every master in scenario.dnp3.masters {
     result.masters.has(master) and result.sessions.has(master)
   }
@@ -48,14 +48,14 @@ pub fn Outstation.new(scenario: Scenario) -> Outstation {
   dam = Plant(scenario)
   watcher = Watcher(scenario.dnp3.deadbands, points.read_all(dam))
   var station = Outstation { plant: dam, sessions, masters, watcher, script }
-  station.follow_script()
+  station.follow_script(time)
   station
 }
 
 fn Outstation.visit_tables(edit self, edit visitor: Visitor) { @sessions.visit(edit visitor) }
 
 pub fn share(scenario: Scenario) -> SharedState<Outstation> {
-  shared_state.new(Outstation(scenario), Outstation.visit_tables)
+  shared_state.new(Outstation(scenario, Clock.now()), Outstation.visit_tables)
 }
 
 // Whether this master's session has been given these changes, and is otherwise as it was.
@@ -72,9 +72,22 @@ spec fn Outstation.has_reported(self, before: Outstation, time: Moment, asking: 
   }
 }
 
+// Whether each master's session has only been given events, however many times that was.
+spec fn Outstation.has_only_reported(self, before: Outstation) -> Bool {
+  every master in @masters {
+    if before.sessions.get(master) is some(was) {
+      @sessions.get(master) is some(session) and session.has_only_recorded(was)
+    }
+  }
+}
+
 pub fn Outstation.step(edit self, time: Moment) {
   claim @plant.coasted_from(old @plant)
-  claim @has_reported(old self, time, none)
+
+  // `advance` reports what time changes, and `follow` reports what each cue does.
+  claim never uses Plant.step except [Outstation.advance]
+  claim @has_only_reported(old self)
+  claim if @cues_done == old @cues_done { @has_reported(old self, time, none) }
 
   // A gate moves at its full speed, and the script only halts it by a fault of its own that's due.
   claim @elapsed == old @elapsed + 100ms and @has_run_cues_since(old @cues_done)
@@ -82,9 +95,15 @@ pub fn Outstation.step(edit self, time: Moment) {
     @plant.gates[i].kept_pace_from((old @plant.gates)[i], @has_cued_halt(i, old @cues_done))
   }
 
+  @advance(time)
+  @follow_script(time)
+}
+
+fn Outstation.advance(edit self, time: Moment) {
+  claim @has_reported(old self, time, none)
+
   @plant.step()
   @elapsed += gate.step_time
-  @follow_script()
   @record_changes(time)
 }
 
@@ -136,14 +155,16 @@ spec fn Outstation.has_cued_halt(self, index: Int, first: Int) -> Bool {
   any at in first..@cues_done { @script.get(at) is some(cue) and cue.action.halts(index) }
 }
 
-fn Outstation.follow_script(edit self) {
+fn Outstation.follow_script(edit self, time: Moment) {
+  claim @has_only_reported(old self)
+  claim if @cues_done == old @cues_done { identical(self, old self) }
   claim @plant.coasted_from(old @plant) and @has_run_cues_since(old @cues_done)
   claim every i in 0..@plant.gates.size {
     @plant.gates[i].stood_from((old @plant.gates)[i], @has_cued_halt(i, old @cues_done))
   }
 
   while @script.get(@cues_done) is some(cue) and cue.time() <= @elapsed {
-    @plant.follow(cue.action) catch _ { panic("the script was checked as it was read") }
+    @follow(cue.action, time) catch _ { panic("the script was checked as it was read") }
     @cues_done += 1
   }
 }

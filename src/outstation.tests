@@ -5,6 +5,8 @@ import ./samples
 
 const flood: [u8] = embed "../scenarios/flood.json"
 
+fn begin(exercise: Scenario) -> Outstation { Outstation(exercise, Moment.epoch()) }
+
 fn Outstation.run_for(edit self, time: Duration) {
   for _ in 0..time / gate.step_time { @step(Moment.epoch() + @elapsed + gate.step_time) }
 }
@@ -18,7 +20,7 @@ test "cues happen on time whatever their order in the file, and ties go in that 
       { "at_seconds": 0, "action": "inflow 1" }
     ]
     `
-  var station = Outstation(samples.scenario(script))
+  var station = begin(samples.scenario(script))
   expect station.plant.inflow == 1.0
   station.run_for(2.4s)
   expect station.plant.inflow == 1.0
@@ -30,7 +32,7 @@ test "cues happen on time whatever their order in the file, and ties go in that 
 
 test "a change is queued with its time" {
   script = `"script": [{ "at_seconds": 2, "action": "fault 2 power" }]`
-  var station = Outstation(samples.scenario(script))
+  var station = begin(samples.scenario(script))
   station.run_for(5s)
   [event] = station.sessions.at(1).queue.events() else panic("there should be one event")
   expect event.change.class == :one and event.change.time == Moment.epoch() + 2s
@@ -43,7 +45,7 @@ test "however brief a scripted fault is, its alarm is reported" {
   cues = [(begins, "fault"), (ends, "repair")].map(
     ((at, verb)) => "\{ \"at_seconds\": {at}, \"action\": \"{verb} 1 {fault}\" }"
   )
-  var station = Outstation(samples.scenario("\"script\": [{cues.join(", ")}]"))
+  var station = begin(samples.scenario("\"script\": [{cues.join(", ")}]"))
   station.plant.order(0, :move_to(500)) catch _ {}  // It may have no power yet.
   station.run_for(2s)
   alarms = station.sessions.at(1).queue.events().filter(event => event.change.class == :one)
@@ -66,8 +68,8 @@ table command_for(act: Act) -> Text {
 test "a script gives the same events as its commands do at the console" (cues: List<(Tick, Act)>) {
   entries =
     cues.map(((at, act)) => "\{ \"at_seconds\": 0.{at}, \"action\": \"{command_for(act)}\" }")
-  var scripted = Outstation(samples.scenario("\"script\": [{entries.join(", ")}]"))
-  var by_hand = Outstation(samples.scenario())
+  var scripted = begin(samples.scenario("\"script\": [{entries.join(", ")}]"))
+  var by_hand = begin(samples.scenario())
   for tick in 0..=5 {
     for (_, act) in cues.filter(cue => cue.0 == tick) {
       action = Instruction.read(command_for(act)) else panic("that isn't a command")
@@ -85,7 +87,7 @@ test "a script gives the same events as its commands do at the console" (cues: L
 }
 
 test "a moving gate is reported at each deadband, and then wherever it stops" {
-  var station = Outstation(samples.scenario())
+  var station = begin(samples.scenario())
   station.plant.order(0, :move_to(23))
   station.run_for(5s)
   reported = station.sessions.at(1).queue.events().map(event => event.change.point)
@@ -94,7 +96,7 @@ test "a moving gate is reported at each deadband, and then wherever it stops" {
 }
 
 test "the flood that comes with the program overtops the dam, unless the trainee opens the gates" {
-  var station = Outstation(json.decode_strict<Scenario>(flood))
+  var station = begin(json.decode_strict<Scenario>(flood))
   station.run_for(5m)
   is_handled = each(false, true)
   if is_handled {

@@ -18,7 +18,7 @@ pub data Rig {
 pub fn Rig.new(queue_size: Int = 300) -> Rig {
   settings = `"masters": [1, 2], "select_timeout_seconds": 2`
   dnp3 = "\"dnp3\": \{ {settings}, \"event_queue_size\": {queue_size} }"
-  var rig = Rig { station: Outstation(samples.scenario(dnp3)) }
+  var rig = Rig { station: Outstation(samples.scenario(dnp3), Moment.epoch()) }
   for _ in Who.all { rig.connections.push(rig.station.connect()) }
 
   rig

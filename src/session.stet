@@ -59,6 +59,13 @@ pub spec fn Session.has_recorded(self, changes: [Change], before: Session) -> Bo
   @queue.has_added(changes, before.queue) and identical(self, Session { ..before, queue: @queue })
 }
 
+// Whether this session has kept its events and any loss, and only its queue has changed.
+pub spec fn Session.has_only_recorded(self, before: Session) -> Bool {
+  before.queue.queued().is_prefix_of(@queue.queued())
+    and (@queue.overflow == before.queue.overflow or @queue.overflow is :unannounced)
+    and identical(self, Session { ..before, queue: @queue })
+}
+
 pub fn Session.record(edit self, changes: [Change]) {
   claim @has_recorded(changes, old self)
 
