@@ -39,6 +39,18 @@ test "a fault that stops a gate leaves it stopped after the repair" {
   expect gate.opening() == 100 and gate.is_at_rest()
 }
 
+test "a jam stalls a gate even if it's repaired before the next step" {
+  var gate = Gate(60, 0)
+  is_moving_first = each(true, false)
+  if is_moving_first { gate.obey(:move_to(1000)) }
+  gate.set_fault(:jam, true)
+  if not is_moving_first { gate.obey(:move_to(1000)) }
+  has_raised_alarm = gate.has_stalled
+  gate.set_fault(:jam, false)
+  gate.run_for(10s)
+  expect gate.opening() == 0 and has_raised_alarm
+}
+
 test "a jam stays hidden until the gate is told to move" {
   var gate = Gate(60, 0)
   gate.set_fault(:jam, true)
