@@ -34,8 +34,8 @@ pub type Gate {
   pub readonly is_local: Bool = false,
   pub readonly stuck_reading: Opening? = none,
 }
-  // A gate that's out of the control room's hands isn't moving.
-  claim if @is_local or not @has_power { @position == @target }
+  // A gate that can't move has no order left, so no repair can set it moving.
+  claim if @is_jammed or @is_local or not @has_power { @position == @target }
 
 pub fn Gate.new(speed: Speed, opening: Opening) -> Gate {
   claim result.is_at_rest() and result.opening() == opening
