@@ -57,7 +57,20 @@ fn encode(commands: [Command], status_of: fn(Command) -> u8) -> List<u8> {
 // ## The model
 
 // Distances are in hundredths of a percent, and the speed is for one step.
-data Hoist { speed: Int, position: Int = 0, target: Int = 0, faults: Set<Fault> = Set() }
+data Hoist {
+  speed: Int,
+  position: Int = 0,
+  target: Int = 0,
+  faults: Set<Fault> = Set(),
+  has_stalled: Bool = false,
+}
+
+fn Hoist.stall_if_jammed(edit self) {
+  if @faults.has(:jam) and @target != @position {
+    @target = @position
+    @has_stalled = true
+  }
+}
 
 data Choice { commands: List<Command>, sequence: Int, expires: Duration }
 data Operator { choice: Choice? = none, request: List<u8> = [], echo: List<u8> = [] }
@@ -90,6 +103,7 @@ fn World.obey(edit self, command: Command) -> u8 {
     :set_16(value) | :set_32(value) => value.tenths * 10
   }
 
+  hoist.stall_if_jammed()
   0
 }
 
@@ -141,7 +155,6 @@ fn World.wait_a_second(edit self) {
   for _ in 0..10 {
     @rig.station.step(Moment.epoch())
     for edit hoist in @hoists {
-      if hoist.faults.has(:jam) { hoist.target = hoist.position }
       hoist.position += (hoist.target - hoist.position).clamp(-hoist.speed, hoist.speed)
     }
   }
@@ -152,9 +165,11 @@ fn World.toggle(edit self, index: Size, fault: Fault) {
   if hoist.faults.add(fault) {
     @rig.station.follow(:fault(index + 1, fault), Moment.epoch())
     if fault is :power | :local { hoist.target = hoist.position }
+    hoist.stall_if_jammed()
   } else {
     @rig.station.follow(:repair(index + 1, fault), Moment.epoch())
     hoist.faults.swap_remove(fault)
+    if fault is :jam { hoist.has_stalled = false }
   }
 }
 
@@ -209,8 +224,9 @@ test "every status and every gate agrees with the model" (steps: List<(Who, Acti
     world.act(who, action)
 
     // A gate counts 600 units to a hundredth of a percent.
-    expect world.rig.station.plant.gates.map(it => (Int(it.position), Int(it.target)))
-      == world.hoists.map(it => (it.position * 600, it.target * 600))
+    expect world.rig.station.plant.gates.map(
+      it => (Int(it.position), Int(it.target), it.has_stalled)
+    ) == world.hoists.map(it => (it.position * 600, it.target * 600, it.has_stalled))
   }
 }
 

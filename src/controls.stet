@@ -186,12 +186,22 @@ spec fn target_after(controls: [Control], number: Int, before: Gate) -> Int {
   target_after(controls[..controls.size - 1], number, before)
 }
 
-// Whether each gate has the target that these controls give it, and nothing else has changed.
+spec fn cause_a_stall(controls: [Control], number: Int, before: Gate) -> Bool {
+  controls.any(it => it is :order(named, order) and named == number and before.stalls_on(order))
+}
+
+// Whether each gate has the target that these controls give it, or has stalled on one of them, and
+// nothing else has changed.
 pub spec fn were_obeyed(controls: [Control], plant: Plant, before: Plant) -> Bool {
   plant.has_lake_of(before)
     and plant.gates.size == before.gates.size
     and every i in 0..plant.gates.size {
-      plant.gates[i].was_sent_to(target_after(controls, i, before.gates[i]), before.gates[i])
+      was = before.gates[i]
+      plant.gates[i].was_sent_to(
+        target_after(controls, i, was),
+        cause_a_stall(controls, i, was),
+        was,
+      )
     }
 }
 

@@ -64,28 +64,37 @@ pub fn Gate.refusal(self) -> Refusal? {
   if @is_local { :in_local } else if not @has_power { :no_power } else { none }
 }
 
-// Where this gate is headed once it has been given an order, which it may refuse.
+// Where this gate is headed once it has been given an order, which it may refuse or stall on.
 pub spec fn Gate.target_after(self, order: Order) -> Int {
-  if @is_local or not @has_power { return @target }
+  if @is_jammed or @is_local or not @has_power { return @target }
   match order {
     :move_to(opening) => opening * fully_open / 1000
     :stop => @position
   }
 }
 
-// Whether this gate has that target, and is otherwise as it was.
-pub spec fn Gate.was_sent_to(self, target: Int, before: Gate) -> Bool {
+// Whether this gate would take an order to go somewhere else, and find itself jammed.
+pub spec fn Gate.stalls_on(self, order: Order) -> Bool {
+  @is_jammed
+    and @has_power
+    and not @is_local
+    and order is :move_to(opening)
+    and opening * fully_open != @position * 1000
+}
+
+// Whether this gate has that target, and is otherwise as it was, apart from a new stall.
+pub spec fn Gate.was_sent_to(self, target: Int, stalls: Bool, before: Gate) -> Bool {
   @target == target
     and (@speed, @position, @stuck_reading) == (before.speed, before.position, before.stuck_reading)
-    and (@is_jammed, @has_stalled) == (before.is_jammed, before.has_stalled)
+    and (@is_jammed, @has_stalled) == (before.is_jammed, before.has_stalled or stalls)
     and (@has_power, @is_local) == (before.has_power, before.is_local)
 }
 
 pub fn Gate.obey(edit self, order: Order) fails Refusal {
-  claim @was_sent_to((old self).target_after(order), old self)
+  claim @was_sent_to((old self).target_after(order), (old self).stalls_on(order), old self)
   claim fails == (old @is_local or not old @has_power)
   claim @position == old @position
-  claim if succeeds {
+  claim if succeeds and not @is_jammed {
     match order {
       :move_to(opening) => @target * 1000 == opening * fully_open
       :stop => @target == @position
@@ -93,21 +102,26 @@ pub fn Gate.obey(edit self, order: Order) fails Refusal {
   }
 
   if @refusal() is some(reason) { fail reason }
-  @target = match order {
+  target = match order {
     :move_to(opening) => opening * units_per_tenth
     :stop => @position
   }
+
+  if @is_jammed and target != @position { @has_stalled = true } else { @target = target }
 }
 
 // Begins or ends a fault.
 pub fn Gate.set_fault(edit self, fault: Fault, is_present: Bool) {
   claim @coasted_from(old self)
-  claim @stood_from(old self, is_present and fault is :power | :local)
+  claim @stood_from(old self, is_present and fault is :jam | :power | :local)
+
+  // A gate never stops short without an alarm to say why.
+  claim if @target != old @target { @has_stalled or @is_local or not @has_power }
 
   match fault {
     :jam => {
       @is_jammed = is_present
-      if not is_present { @has_stalled = false }
+      @has_stalled = is_present and (@has_stalled or @position != @target)
     }
     :power => @has_power = not is_present
     :local => @is_local = is_present
@@ -115,7 +129,7 @@ pub fn Gate.set_fault(edit self, fault: Fault, is_present: Bool) {
   }
 
   // The order is forgotten, so that the gate doesn't surprise anyone by moving after a repair.
-  if @is_local or not @has_power { @target = @position }
+  if @is_jammed or @is_local or not @has_power { @target = @position }
 }
 
 // Whether this gate has only gone on toward the target that it had before, or stopped on the way.
@@ -132,11 +146,10 @@ pub spec fn Gate.stood_from(self, before: Gate, is_halted: Bool) -> Bool {
     and @target == if is_halted { @position } else { before.target }
 }
 
-// Whether this gate has taken one step at its full speed, or has arrived. A jammed one stays still.
-// Any other keeps its order, unless it's halted at the end of the step.
+// Whether this gate has taken one step at its full speed, or has arrived. It keeps its order,
+// unless it's halted at the end of the step.
 pub spec fn Gate.kept_pace_from(self, before: Gate, is_halted: Bool) -> Bool {
   if @speed != before.speed { return false }
-  if before.is_jammed { return @position == before.position and @target == @position }
   remaining = (before.target - before.position).abs()
   @target == (if is_halted { @position } else { before.target })
     and (@position - before.position).abs() == min(before.speed.units, remaining)
@@ -144,11 +157,6 @@ pub spec fn Gate.kept_pace_from(self, before: Gate, is_halted: Bool) -> Bool {
 
 pub fn Gate.step(edit self) {
   claim @coasted_from(old self) and @kept_pace_from(old self, false)
-
-  if @is_jammed and not @is_at_rest() {
-    @has_stalled = true
-    @target = @position
-  }
 
   distance = min(@speed.units, (@target - @position).abs())
   if @target > @position { @position += distance } else { @position -= distance }

@@ -39,7 +39,7 @@ fn gate_number(word: Str) -> GateNumber? { GateNumber.of(try word.parse_digits(1
 
 // Whether this makes a gate forget its order. `index` counts from 0.
 pub spec fn Instruction.halts(self, index: Int) -> Bool {
-  self is :fault(number, :power | :local) and number == index + 1
+  self is :fault(number, :jam | :power | :local) and number == index + 1
 }
 
 pub table Misfit      | message: Str {

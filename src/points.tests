@@ -28,9 +28,8 @@ test "each alarm and contact has its own input" {
 
   expect lit(plant) == [5, 12]
   plant.order(0, :move_to(0))
-  plant.follow(:fault(1, :jam))
   expect lit(plant) == [3, 5, 12]
-  plant.step()
+  plant.follow(:fault(1, :jam))
   plant.follow(:level(108.0))
   expect lit(plant) == [0, 5, 6, 12]
   plant.follow(:fault(2, :power))
