@@ -63,3 +63,21 @@ test "events come before present values" {
 
 expect ask("3c 02 00 00 01") == ("", :bad_parameter)
 expect ask("3c 00 06") == ("", :unknown_object)
+
+// ## Readings that can't be trusted
+
+test "a read without flags still gets them for a reading that's offline or doesn't fit" {
+  gauges = [
+    Point { kind: :analog_input, index: 0, value: 106_000 },
+    Point { kind: :analog_input, index: 1, value: 6 },
+    Point { kind: :analog_input, index: 2, value: 7, is_online: false },
+  ]
+  (request, expected) = each(
+    (
+      "1e 03 06",
+      "1e 03 01 00 00 01 00 10 9e 01 00 06 00 00 00 1e 01 01 02 00 02 00 00 07 00 00 00",
+    ),
+    ("1e 04 00 00 01", "1e 02 01 00 00 00 00 21 ff 7f 1e 04 01 01 00 01 00 06 00"),
+  )
+  expect hex.text(answer(hex.bytes(request), gauges, []).parts[0].objects) == expected
+}
