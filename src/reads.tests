@@ -81,3 +81,37 @@ test "a read without flags still gets them for a reading that's offline or doesn
   )
   expect hex.text(answer(hex.bytes(request), gauges, []).parts[0].objects) == expected
 }
+
+// The flags and the value that a master takes from a fragment's only object. Without flags, DNP3
+// says that a reading is online and in range.
+fn as_understood(bytes: [u8]) -> (u8, Int) {
+  (group, variation) = (bytes[0], bytes[1])
+  object = bytes[7..]  // after a range, or a count and an index
+  (flags, rest) = if group == 30 and variation > 2 {
+    (u8(0x01), object)
+  } else {
+    (object[0], object[1..])
+  }
+
+  if variation % 2 == 1 {
+    return (flags, Int(i32.wrap(rest.le32(0) else panic("cut short"))))
+  }
+
+  (flags, Int(i16.wrap(rest.le16(0) else panic("cut short"))))
+}
+
+test "in any format, a master gets the true reading or is told that it hasn't" (
+  drawn: i32,
+  is_online: Bool,
+) {
+  for value in [drawn, 32767, 32768, -32768, -32769] {
+    point = Point { kind: :analog_input, index: 0, value, is_online }
+    event = Event { id: 0, change: Change { class: :three, point, time: Moment.epoch() } }
+    for format in Format.all.filter(it => it.kind is :analog_input) {
+      part = answer([format.group, format.variation, 0x06], [point], [event]).parts[0]
+      (flags, shown) = as_understood(part.objects)
+      expect ((flags & 0x01) != 0) == is_online
+      expect ((flags & 0x20) != 0) == (shown != value)
+    }
+  }
+}
