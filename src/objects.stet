@@ -38,6 +38,16 @@ pub fn Format.default_for(kind: Kind, use: Use) -> Format {
     else panic("outputs have no events")
 }
 
+// An object without flags says that its point is online and that its value fits. Any other point
+// goes in the format of the same size that has them.
+pub fn Format.able_to_show(self, point: Point) -> Format {
+  match self {
+    :bare_analog_32 if not point.is_online => :analog_32
+    :bare_analog_16 if not point.is_online or i16.of(point.value) is none => :analog_16
+    else => self
+  }
+}
+
 fn Format.put_point(self, edit out: List<u8>, point: Point) {
   claim out == old out + point_bytes(self, point)
 

@@ -121,7 +121,7 @@ fn Choice.add_values(edit self, format: Format, range: Range) fails Problem {
   }
 
   for point in of_kind {
-    if first <= point.index < end { @values.add((format, point)) }
+    if first <= point.index < end { @values.add((format.able_to_show(point), point)) }
   }
 
   if end > of_kind.size { fail Problem.bad_parameter }
