@@ -297,12 +297,12 @@ test "a master may poll every 10 minutes, and pause for 30 seconds after each by
 
 const token = "0123456789abcdef0123456789abcdef"
 
-fn with_console(more: Str = "", scene: fn()) {
+fn with_console(file: Str = samples.scenario_json(), scene: fn()) {
   flags = "--listen 127.0.0.1:8090 --console 127.0.0.1:9000 --scenario dam.json"
   scenarios.run(
     main,
     settings: "INSTRUCTOR_TOKEN={token} {flags}".words().list(),
-    files: [("dam.json", samples.scenario_json(more))],
+    files: [("dam.json", file)],
     () => {
       connect_to("instructor", 9000)
       scene()
@@ -417,7 +417,7 @@ fn collect_events(master: Master, sequence: Int) -> List<u8> {
 }
 
 test "masters that poll while the instructor acts each get every event once" with scenarios {
-  with_console(`"dnp3": { "masters": [1, 2] }`, () => {
+  with_console(samples.scenario_json(`"dnp3": { "masters": [1, 2] }`), () => {
     expect type_line(token) == "ok\n"
     masters = [Master {}, Master { connection: "b", address: 2 }]
     (_, early) = simulate(
@@ -433,5 +433,92 @@ test "masters that poll while the instructor acts each get every event once" wit
     for i, master in masters {
       expect hex.text(early[i] + collect_events(master, 2)) == "07 00 81 07 00 01 07 00 81"
     }
+  })
+}
+
+// ## A command that's sent again
+
+fn instruct(lines: [Str]) {
+  for line in lines { expect type_line(line) == "ok\n" }
+}
+
+fn with_calm_dam(queue_size: Int = 1000, scene: fn()) {
+  with_console(samples.calm_json(queue_size), () => {
+    instruct([token])
+    scene()
+  })
+}
+
+fn second_master() -> Master { Master { connection: "b", address: 2 } }
+
+// These send gate 2 to 50% and to 60%, and stop it. Each lacks its status.
+const half_open = "29 02 17 01 01 f4 01"
+const more_open = "29 02 17 01 01 58 02"
+const stop = "0c 01 17 01 05 01 01 00 00 00 00 00 00 00 00"
+
+// Sends a select or an operate, checks that it's echoed, and returns its status.
+fn status_of(header: Str, control: Str, master: Master = Master {}) -> Text {
+  reply = master.ask("{header} {control} 00")
+  expect reply[..5] == "{header[..2]} 81" and reply[12..reply.size - 3] == control
+  reply.last_bytes(2)
+}
+
+fn status_line(start: Str) -> Text {
+  type_line("status").lines().first_where(it => it.starts_with(start)) else panic("no such line")
+}
+
+fn is_gate_2_moving() -> Bool { status_line("gate 2:").contains("moving") }
+
+fn start_and_stop_gate_2() {
+  expect status_of("c3 03", half_open) == "00" and status_of("c4 04", half_open) == "00"
+  wait(1s)
+  for header in ["c0 03", "c1 04"] { expect status_of(header, stop, second_master()) == "00" }
+
+  expect not is_gate_2_moving()
+}
+
+test "a resent select and operate don't undo a stop, and new numbers do" with scenarios {
+  with_calm_dam(() => {
+    start_and_stop_gate_2()
+    read_target = "c2 01 28 02 00 01 01"
+    (target, queue) = (second_master().ask(read_target), status_line("master 1:"))
+    for header in ["c3 03", "c4 04", "c3 03", "c4 04"] {
+      expect status_of(header, half_open) == "00" and not is_gate_2_moving()
+    }
+
+    expect second_master().ask(read_target) == target and status_line("master 1:") == queue
+    expect status_of("c5 03", half_open) == "00" and status_of("c6 04", half_open) == "00"
+    expect status_line("gate 2:").ends_with("moving to 50.0%")
+  })
+}
+
+test "a resent select selects nothing, and another operate ends the command" with scenarios {
+  with_calm_dam(() => {
+    start_and_stop_gate_2()
+    expect status_of("c3 03", half_open) == "00"
+    expect status_of("c4 04", more_open) == "02"
+    expect status_of("c4 04", half_open) == "02"
+    expect not is_gate_2_moving()
+  })
+}
+
+test "after a poll or a reconnect, the same select and operate are a new command" with scenarios {
+  does_poll = each(true, false)
+  with_calm_dam(() => {
+    start_and_stop_gate_2()
+    if does_poll { _ = Master {}.ask("c5 {poll}") } else { close("a") }
+    expect status_of("c3 03", half_open) == "00" and status_of("c4 04", half_open) == "00"
+    expect status_line("gate 2:").ends_with("moving to 50.0%")
+  })
+}
+
+test "a command that was refused is refused again when it's resent after a repair" with scenarios {
+  with_calm_dam(() => {
+    expect status_of("c3 03", half_open) == "00"
+    instruct(["fault 2 local"])
+    expect status_of("c4 04", half_open) == "07"
+    instruct(["repair 2 local"])
+    expect status_of("c3 03", half_open) == "00" and status_of("c4 04", half_open) == "07"
+    expect status_line("gate 2:") == "gate 2: 0.0% open, 0.0 m3/s"
   })
 }

@@ -1,9 +1,6 @@
-import json
 import ./hex
 import ./rig { Rig, Who }
 import ./samples
-
-const flood: [u8] = embed "../scenarios/flood.json"
 
 fn begin(exercise: Scenario) -> Outstation { Outstation(exercise, Moment.epoch()) }
 
@@ -96,7 +93,7 @@ test "a moving gate is reported at each deadband, and then wherever it stops" {
 }
 
 test "the flood that comes with the program overtops the dam, unless the trainee opens the gates" {
-  var station = begin(json.decode_strict<Scenario>(flood))
+  var station = begin(samples.flood())
   station.run_for(5m)
   is_handled = each(false, true)
   if is_handled {

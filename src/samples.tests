@@ -1,6 +1,6 @@
-// A small dam with round numbers, for tests.
+// Dams for tests: a small one with round numbers, and the one that comes with the program.
 import json
-import ./scenario { Scenario }
+import ./scenario { QueueSize, Scenario }
 
 // The gates move by 1% and 0.1% a second. At the starting level, each passes 1 m³/s for every 1%
 // that it's open, and 1,000 m³ moves the lake by a millimeter.
@@ -19,3 +19,18 @@ pub fn scenario_json(more: Str = "") -> Text {
 }
 
 pub fn scenario(more: Str = "") -> Scenario { json.decode_strict<Scenario>(scenario_json(more)) }
+
+const flood_json: [u8] = embed "../scenarios/flood.json"
+
+pub fn flood() -> Scenario { json.decode_strict<Scenario>(flood_json) }
+
+// That dam with no script, closed gates and a vast lake, so that nothing changes by itself.
+pub fn calm_json(queue_size: QueueSize = 1000) -> Text {
+  var calm = flood()
+  calm.script = []
+  calm.lake.area_km2 = 1000.0
+  calm.dnp3.event_queue_size = queue_size
+  for edit setup in calm.gates { setup.open_percent = 0 }
+
+  json.encode(calm)
+}
