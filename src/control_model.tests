@@ -72,8 +72,14 @@ fn Hoist.stall_if_jammed(edit self) {
   }
 }
 
+data Message { verb: Verb, sequence: Int, commands: List<Command> }
 data Choice { commands: List<Command>, sequence: Int, expires: Duration }
-data Operator { choice: Choice? = none, request: List<u8> = [], echo: List<u8> = [] }
+
+data Operator {
+  choice: Choice? = none,
+  history: List<Message> = [],  // all that it has made up, any of which it may send again
+  first_echoes: List<(Message, List<u8>)> = [],  // for those that would be retransmissions
+}
 
 data World {
   rig: Rig,
@@ -107,47 +113,57 @@ fn World.obey(edit self, command: Command) -> u8 {
   0
 }
 
-// Returns what a master should be left with by a request that isn't a retransmission.
-fn World.decide(edit self, verb: Verb, asked: Choice, chosen: Choice?) -> Operator {
-  commands = asked.commands
+// Takes a request that isn't a retransmission, and returns its echo.
+fn World.decide(edit self, who: Who, message: Message) -> List<u8> {
+  Message { verb, sequence, commands } = message
+  chosen = @operators[Int(who)].choice.take()
+  if verb is :operate
+      and chosen is some(choice)
+      and choice.commands == commands
+      and (choice.sequence + 1) % 16 == sequence {
+    is_late = @rig.elapsed >= choice.expires
+    return encode(commands, it => if is_late { 1 } else { @obey(it) })
+  }
+
+  // Only the operate that matches it leaves a select to be sent again.
+  @operators[Int(who)].first_echoes = []
   match verb {
     :select => {
-      choice = if commands.all(it => @status(it) == 0) { asked } else { none }
-      Operator { choice, echo: encode(commands, it => @status(it)) }
-    }
-    :direct_operate => Operator { echo: encode(commands, _ => 4) }
-    :operate => {
-      if chosen is some(choice)
-          and choice.commands == commands
-          and (choice.sequence + 1) % 16 == asked.sequence {
-        is_late = @rig.elapsed >= choice.expires
-        return Operator { echo: encode(commands, it => if is_late { 1 } else { @obey(it) }) }
+      if commands.all(it => @status(it) == 0) {
+        @operators[Int(who)].choice = Choice { commands, sequence, expires: @rig.elapsed + 2s }
       }
 
-      Operator { echo: encode(commands, _ => 2) }
+      encode(commands, it => @status(it))
     }
+    :operate => encode(commands, _ => 2)
+    :direct_operate => encode(commands, _ => 4)
   }
+}
+
+fn World.send(edit self, who: Who, message: Message) {
+  if not @operators[Int(who)].first_echoes.any(it => it.0 == message) {
+    decided = @decide(who, message)
+    @operators[Int(who)].first_echoes.push((message, decided))
+  }
+
+  echo = @operators[Int(who)].first_echoes.first_where(it => it.0 == message)?.1
+  control = u8(0xc0 + message.sequence)
+  response = @rig.send(who, [control, message.verb.code] + encode(message.commands, _ => 0))
+  expect response[..2] == [control, 0x81] and echo == copy response[4..]
 }
 
 // `advance` is how far the sequence number moves on, which is 1 for a master that behaves.
 fn World.ask(edit self, who: Who, verb: Verb, commands: [Command], advance: Int = 1) {
   sequence = (@rig.sequences[Int(who)] + advance) % 16
   @rig.sequences[Int(who)] = sequence
-  request = [u8(0xc0 + sequence), verb.code] + encode(commands, _ => 0)
-  if request != @operators[Int(who)].request {
-    asked = Choice { commands, sequence, expires: @rig.elapsed + 2s }
-    decided = @decide(verb, asked, @operators[Int(who)].choice)
-    @operators[Int(who)] = Operator { ..decided, request }
-  }
-
-  @send_latest(who)
+  message = Message { verb, sequence, commands }
+  @operators[Int(who)].history.push(message)
+  @send(who, message)
 }
 
-fn World.send_latest(edit self, who: Who) {
-  Operator { request, echo, .. } = @operators[Int(who)]
-  if request.is_empty() { return }
-  response = @rig.send(who, request)
-  expect response[..2] == [request[0], 0x81] and response[4..] == echo
+fn World.resend(edit self, who: Who, age: Age) {
+  history = @operators[Int(who)].history
+  @send(who, history.get(history.size - 1 - age) else return)
 }
 
 fn World.wait_a_second(edit self) {
@@ -176,7 +192,17 @@ fn World.toggle(edit self, index: Size, fault: Fault) {
 // ## The test
 
 type Advance = Int where 0 <= it <= 2
+type Age = Int where 0 <= it <= 3  // A master's latest message has age 0.
+type Ages = List<Age> where 1 <= it.size <= 4
 type HoistIndex = Int where 0 <= it <= 1
+
+// A poll, a write, a function that's left out, and one that's never answered.
+table Aside   | request: Str {
+  poll        | "01 3c 01 06"
+  write       | "02 50 01 00 07 07 00"
+  unsupported | "0d"
+  unanswered  | "06"
+}
 
 type Action =
   | ask(Verb, Commands, Advance)
@@ -185,6 +211,10 @@ type Action =
   | mismatch(Commands, Commands)
   | operate_choice_of(Who)
   | repeat
+  | resend(Ages)
+  | retry_after_stop(Commands)
+  | aside(Aside)
+  | confirm
   | reconnect
   | wait
   | toggle(HoistIndex, Fault)
@@ -206,28 +236,61 @@ fn World.act(edit self, who: Who, action: Action) {
     :operate_choice_of(owner) => if @operators[Int(owner)].choice is some(choice) {
       @ask(who, :operate, choice.commands)
     }
-    :repeat => @send_latest(who)
+    :repeat => @resend(who, 0)
+    :resend(ages) => for age in ages { @resend(who, age) }
+    :retry_after_stop(commands) => {
+      @act(who, :both(commands))
+      stops = commands.map(it => Command { ..it, form: :press(:stop) })
+      @act(if who is :first { :second } else { :first }, :both(stops))
+      @act(who, :resend([1, 0]))
+    }
+    :aside(aside) => {
+      _ = @rig.send(who, @rig.new_request(who, aside.request))
+      @operators[Int(who)] = Operator { history: @operators[Int(who)].history }
+    }
+    :confirm => _ = @rig.send(who, [u8(0xc0 + @rig.sequences[Int(who)]), 0])
     :reconnect => {
       @rig.reconnect(who)
-      if @operators[Int(who)].request.get(1) == Verb.select.code {
-        @operators[Int(who)] = Operator {}
-      }
+      @operators[Int(who)].choice = none
+      @operators[Int(who)].first_echoes.retain(it => it.0.verb is not :select)
     }
     :wait => @wait_a_second()
     :toggle(index, fault) => @toggle(index, fault)
   }
+
+  // A gate counts 600 units to a hundredth of a percent.
+  expect @rig.station.plant.gates.map(it => (Int(it.position), Int(it.target), it.has_stalled))
+    == @hoists.map(it => (it.position * 600, it.target * 600, it.has_stalled))
 }
 
 test "every status and every gate agrees with the model" (steps: List<(Who, Action)>) {
   var world = World { rig: Rig() }
-  for (who, action) in steps {
-    world.act(who, action)
+  for (who, action) in steps { world.act(who, action) }
+}
 
-    // A gate counts 600 units to a hundredth of a percent.
-    expect world.rig.station.plant.gates.map(
-      it => (Int(it.position), Int(it.target), it.has_stalled)
-    ) == world.hoists.map(it => (it.position * 600, it.target * 600, it.has_stalled))
-  }
+fn any_sequel() -> Action {
+  each(:resend([0]), :resend([1]), :confirm, :aside(:unanswered), :reconnect)
+}
+
+test "whatever a command's operate got, each way of sending it again agrees with the model" {
+  open = [Command { number: :one, form: :press(:open), is_wide: false }]
+  stop = [Command { number: :one, form: :press(:stop), is_wide: false }]
+
+  // The operate succeeds, is late, is refused or doesn't match. Then the gate is free, and stopped.
+  (seconds, toggles, advance) = each((0, 0, 1), (2, 0, 1), (0, 1, 1), (0, 0, 2))
+  var world = World { rig: Rig() }
+  world.ask(:first, :select, open)
+  for _ in 0..seconds { world.wait_a_second() }
+
+  for _ in 0..toggles { world.toggle(0, :local) }
+
+  world.ask(:first, :operate, open, advance)
+  for _ in 0..toggles { world.toggle(0, :local) }
+
+  world.act(:second, :both(stop))
+  for _ in 0..3 { world.act(:first, any_sequel()) }
+
+  world.act(:first, :resend([1, 0]))
 }
 
 test "of all pairs of sequence numbers, an operate only works with the one after its select's" {

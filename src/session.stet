@@ -96,12 +96,18 @@ pub fn Session.selection(self) -> Selection? {
   Selection { request: last.request, made_at: try last.selected_at }
 }
 
-// Whether this is an operate request that matches this master's selection, in time.
-pub spec fn Session.has_selected(self, request: Request, now: MonotonicTime) -> Bool {
+// Whether this is an operate request that matches this master's selection, however late it is.
+pub spec fn Session.is_matched_by(self, request: Request) -> Bool {
   request.function is :operate
     and @selection() is some(selection)
     and request.objects == selection.request.objects
     and Int(request.sequence) == (Int(selection.request.sequence) + 1) % 16
+}
+
+// Whether it matches in time.
+pub spec fn Session.has_selected(self, request: Request, now: MonotonicTime) -> Bool {
+  @is_matched_by(request)
+    and @selection() is some(selection)
     and now - selection.made_at < @select_timeout
 }
 
@@ -192,6 +198,11 @@ fn Session.handle(edit self, request: Request, edit plant: Plant, now: Monotonic
       and request.function is not :read
       and request.function is not :confirm {
     identical(self, old self) and identical(plant, old plant) and result?.reply == last.reply
+  }
+
+  // Whatever status a matching operate gets, its select can still be retransmitted.
+  claim if (old self).is_matched_by(request) and (old self).selection() is some(selection) {
+    @kept_reply_to(selection.request) == (old self).kept_reply_to(selection.request)
   }
 
   // Nor is a read answered afresh while its first fragment is waiting to be confirmed.

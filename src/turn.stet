@@ -1,5 +1,5 @@
 // The rules for one request, as its master sees them. `Outstation.handle` is proved to keep them.
-import ./application { Request, Response }
+import ./application { Reply, Request, Response }
 import ./controls
 import ./events { Change }
 import ./plant { Plant }
@@ -24,6 +24,7 @@ pub spec fn Turn.keeps_the_rules(self, news: [Change]) -> Bool {
     and @obeys_just_the_selection()
     and @selects_just_when_asked()
     and @never_acts_twice()
+    and @keeps_a_whole_command()
     and @keeps_events(news)
     and @awaits_only_what_was_sent()
     and @reports_overflow()
@@ -81,6 +82,25 @@ spec fn Turn.never_acts_twice(self) -> Bool {
     and not @changed_the_dam()
     and identical(@after.queue, @before.queue)
     and (identical(@after, @before) or not @is_on_same_connection())
+}
+
+// Which earlier requests are still retransmissions after this one. An operate keeps the select that
+// it matches, whatever its status. Confirmations and retransmissions keep all that there was, a
+// reconnect ends just a select, and any other request ends everything before it.
+spec fn Turn.keeps_a_whole_command(self) -> Bool {
+  is_new = @request.function is not :confirm and @first_reply_to(@request) is none
+  is_match = @is_on_same_connection() and @before.is_matched_by(@request)
+  every earlier: Request {
+    is_kept = not is_new or (is_match and @before.selection()?.request == earlier)
+    earlier == @request
+      or @after.kept_reply_to(earlier) == if is_kept { @first_reply_to(earlier) } else { none }
+  }
+}
+
+// The reply that was kept for a request as this turn began, on this turn's connection.
+spec fn Turn.first_reply_to(self, request: Request) -> Reply? {
+  if request.function is :select and not @is_on_same_connection() { return none }
+  @before.kept_reply_to(request)
 }
 
 // What an operate changes joins the queue. A confirmation removes just the events that its
