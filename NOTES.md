@@ -5,12 +5,11 @@
 - **What is "the same master"?** Here it's a DNP3 link address that the scenario lists, on one TCP connection. A reconnect keeps that master's events and cancels its selection. Without secure authentication, anyone who can reach the port can use any listed address.
 - **Which event is lost when a queue is full?** Here it's the new one, since SPEC.md says that queued events stay until they're confirmed.
 - **Should alarms have room of their own in a queue?** Here the three classes share it. So a master that only polls class 1 has its queue filled by analog events, and then gets the overflow indication and no more alarms. The alternative is a limit for each class.
-- **Is a select and its operate, both sent again unchanged, a retransmission?** Here it's a new command, as in DNP3, so it moves the gate again even if someone has since stopped it. The alternative is to refuse that select on the same connection, which would shut out a master that reuses its sequence numbers.
 - **Should a selection reserve its gate?** Here masters don't lock each other out, and if two operate the same gate, the later order stands. The alternative is to refuse other masters until the selection ends.
 
 ## What must always hold
 1. A gate only starts to move when my operate request matches the selection that I've just made, before that expires. Nobody else's selection will do, and each selection works once.
-2. If my master sends a request again because the answer was late, nothing happens a second time.
+2. If my master sends a request again because the answer was late, nothing happens a second time. That goes for an operate alone or with its select, until my master sends another request, or sends the select on a new connection.
 3. An event stays in my queue, in order, until I confirm a response that carried it, even if I reconnect.
 4. If an event is lost because my queue was full, I'm told, and I go on being told until I confirm that I heard.
 5. A gate goes toward where it was sent at the instructor's speed, never past it, and stays there. No fault, or repair of one, sets it moving.
@@ -19,8 +18,8 @@
 ## Other rules
 - A selection is cancelled by any other request from its master, including a poll or an operate that doesn't match, but not by a confirmation. A repeated select doesn't restart its timer. A matching operate that's late gets TIMEOUT, and any other gets NO_SELECT.
 - A select with several controls selects nothing unless all are accepted. At the operate, each is carried out in order and gets its own status: LOCAL in local control, and HARDWARE_ERROR with no power.
-- A retransmission is a request that's the same as the master's latest, with the same sequence number.
-- A repeated operate gets its first reply even after a reconnect. A repeated read gets the same fragment while that's waiting to be confirmed, and otherwise fresh values.
+- A retransmission is a request that's the same as the master's latest, with the same sequence number. While its latest two on a connection, leaving aside confirmations and repeats, are an accepted select and the operate that matches it, either one is, however often and in whatever order they come, and whatever status the operate got. Each gets its first reply apart from the indications, and selects nothing, moves nothing and queues no event.
+- After a reconnect a select is new, but a repeated operate alone still gets its first reply. A repeated read gets the same fragment while that's waiting to be confirmed, and otherwise fresh values.
 - Once a master has sent a request on a newer connection, a request from it on an older one closes that connection. The newer is the one that was opened later. So give each trainee an address of their own.
 - Confirmations have no timeout. One counts until its master's next request or connection.
 - While an overflow is indicated, every response to a read asks to be confirmed. The indication ends at a confirmation that leaves room in the queue.

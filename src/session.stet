@@ -37,9 +37,14 @@ pub type Session {
   select_timeout: Duration,
   has_restarted: Bool = true,
   last: Exchange? = none,
+  // The select that `last` matched, which a master may send again along with that operate.
+  spent_select: Exchange? = none,
   pub readonly transfer: Transfer? = none,
 }
   claim @transfer is none or may_be_read(@last)
+  claim if @spent_select is some(spent) {
+    spent.request.function is :select and @last?.request.function == :operate
+  }
   claim if @transfer is some(transfer) { transfer.is_true_to(@queue) }
   claim every method {
     @select_timeout == old @select_timeout and @queue.capacity == old @queue.capacity
@@ -87,6 +92,7 @@ fn Session.attach(edit self, connection: ConnectionId) -> Bool {
   // Someone else may be at the new connection, so it has to select for itself. An operate request's
   // reply is kept, for a master that lost its connection before it heard whether the gate obeyed.
   if @last?.request.function == :select { @last = none }
+  @spent_select = none
   true
 }
 
@@ -111,12 +117,16 @@ pub spec fn Session.has_selected(self, request: Request, now: MonotonicTime) -> 
     and now - selection.made_at < @select_timeout
 }
 
-// The reply to this master's latest request, if that was this one.
+// The first reply to this request, if it's the master's latest, or the select that that matched.
 pub spec fn Session.kept_reply_to(self, request: Request) -> Reply? {
-  if @last is some(last) and last.request == request { last.reply } else { none }
+  if @last is some(last) and last.request == request { return last.reply }
+  if @spent_select is some(spent) and spent.request == request { return spent.reply }
+  none
 }
 
-pub spec fn Session.has_latest_request_of(self, other: Session) -> Bool { @last == other.last }
+pub spec fn Session.has_latest_requests_of(self, other: Session) -> Bool {
+  @last == other.last and @spent_select == other.spent_select
+}
 
 // Whether this request confirms the fragment that the master was last asked to confirm.
 pub spec fn Session.is_confirmed_by(self, request: Request) -> Bool {
@@ -176,33 +186,22 @@ fn Session.handle(edit self, request: Request, edit plant: Plant, now: Monotonic
   }
 
   claim if request.function is :confirm {
-    @last == old @last
+    @has_latest_requests_of(old self)
   } else {
-    @last?.reply == result?.reply
+    @kept_reply_to(request) == result?.reply
   }
 
   // A new select of orders that the gates would take is never turned down.
   claim if request.function is :select
-      and old @last?.request != request
+      and (old self).kept_reply_to(request) is none
       and controls.is_acceptable(request.objects, old plant) {
     @selection() is some(selection) and selection.request == request and selection.made_at == now
   }
 
   // A retransmission changes nothing, and gets the same reply. Only a read may be answered afresh.
-  claim if result is some(response) and request.function is not :confirm {
-    @last is some(last) and last.request == request and last.reply == response.reply
-  }
-
-  claim if old @last is some(last)
-      and last.request == request
-      and request.function is not :read
-      and request.function is not :confirm {
-    identical(self, old self) and identical(plant, old plant) and result?.reply == last.reply
-  }
-
-  // Whatever status a matching operate gets, its select can still be retransmitted.
-  claim if (old self).is_matched_by(request) and (old self).selection() is some(selection) {
-    @kept_reply_to(selection.request) == (old self).kept_reply_to(selection.request)
+  claim if (old self).kept_reply_to(request) is some(reply)
+      and request.function is not :read | :confirm {
+    identical(self, old self) and identical(plant, old plant) and result?.reply == reply
   }
 
   // Nor is a read answered afresh while its first fragment is waiting to be confirmed.
@@ -211,6 +210,14 @@ fn Session.handle(edit self, request: Request, edit plant: Plant, now: Monotonic
       and request.function is :read
       and old @transfer?.sent == last.reply {
     identical(self, old self) and result?.reply == last.reply
+  }
+
+  // Any other request takes the place of those before it. A matching operate keeps its select,
+  // whatever status it gets.
+  claim if request.function is :read
+      or (request.function is not :confirm and (old self).kept_reply_to(request) is none) {
+    (@last is none or @last?.request == request)
+      and @spent_select == if (old self).is_matched_by(request) { old @last } else { none }
   }
 
   // Only the latest fragment that has been sent can be waiting.
@@ -249,15 +256,18 @@ fn Session.handle(edit self, request: Request, edit plant: Plant, now: Monotonic
 
   // A new request ends whatever the one before it began.
   selection = @selection()
-  @last = none
+  previous = @last.take()
+  @spent_select = none
   @transfer = none
   exchange = try @carry_out(request, selection, edit plant, now)
   @last = exchange
+  if selection is some(made) and made.matches(request) { @spent_select = previous }
   @respond(exchange.reply)
 }
 
 // Returns the earlier reply, if this request is a retransmission.
 fn Session.reply_to_repeat(self, request: Request) -> Reply? {
+  if @spent_select is some(spent) and spent.request == request { return spent.reply }
   last = try @last
   if last.request != request { return none }
 
@@ -320,16 +330,21 @@ fn select(request: Request, plant: Plant, now: MonotonicTime) -> Exchange {
   Exchange { request, reply, selected_at }
 }
 
+fn Selection.matches(self, request: Request) -> Bool {
+  request.function is :operate
+    and request.sequence == application.following(@request.sequence)
+    and request.objects == @request.objects
+}
+
 fn Session.objection_to(
   self,
   request: Request,
   selection: Selection?,
   now: MonotonicTime,
 ) -> Status? {
-  Selection { request: selected, made_at } = selection else return :no_select
-  if request.sequence != application.following(selected.sequence) { return :no_select }
-  if request.objects != selected.objects { return :no_select }
-  if now - made_at >= @select_timeout { return :timeout }
+  made = selection else return :no_select
+  if not made.matches(request) { return :no_select }
+  if now - made.made_at >= @select_timeout { return :timeout }
   none
 }
 

@@ -67,7 +67,7 @@ spec fn Turn.selects_just_when_asked(self) -> Bool {
 // afresh after a reconnect, and so is a read unless its first fragment is waiting to be confirmed.
 spec fn Turn.never_acts_twice(self) -> Bool {
   if @request.function is :confirm {
-    if @is_on_same_connection() { return @after.has_latest_request_of(@before) }
+    if @is_on_same_connection() { return @after.has_latest_requests_of(@before) }
     return every earlier: Request {
       earlier.function is :select or @after.kept_reply_to(earlier) == @before.kept_reply_to(earlier)
     }
