@@ -79,13 +79,17 @@ data Fragment { bytes: List<u8>, events: List<Happening>, losses: Int }
 
 data Reader {
   who: Who,
-  capacity: Int,
+  capacity: Int,  // for each class
   owed: List<Happening> = [],
   to_come: List<(Happening, Topic)> = [],  // the rest of the latest poll's answer
   poll: List<u8> = [],  // the latest request, while its first fragment is unconfirmed
   unconfirmed: Fragment? = none,
   losses: Int = 0,
   losses_heard: Int = 0,
+}
+
+fn Reader.has_room(self, class: Int) -> Bool {
+  @owed.count(it => it.source.class == class) < @capacity
 }
 
 fn Reader.check_indications(self, response: [u8]) {
@@ -150,7 +154,7 @@ fn Reader.confirm(edit self, edit rig: Rig, slip: u8 = 0) {
   if slip == 0 and @unconfirmed.take() is some(fragment) {
     @poll = []
     @owed.retain(it => not fragment.events.has(it))
-    if @owed.size < @capacity { @losses_heard = fragment.losses }
+    if [1, 2, 3].all(class => @has_room(class)) { @losses_heard = fragment.losses }
     if not @to_come.is_empty() { return @receive(next) }
   }
 
@@ -186,7 +190,7 @@ fn World.change(edit self, who: Who, source: Source) {
   }
 
   for edit reader in @readers {
-    if reader.owed.size < reader.capacity {
+    if reader.has_room(source.class) {
       reader.owed.push(Happening { source, is_on, time: @time })
     } else {
       reader.losses += 1
@@ -194,11 +198,12 @@ fn World.change(edit self, who: Who, source: Source) {
   }
 }
 
-// A burst fills more than one fragment.
+// A burst fills more than one fragment, and a run fills one class of a small queue.
 type Move =
   | change(Source)
   | one_of_each
   | burst
+  | run(Source)
   | poll(Asks)
   | collect(Asks)
   | repeat
@@ -218,6 +223,7 @@ fn World.make(edit self, who: Who, move: Move) {
     :change(source) => @change(who, source)
     :one_of_each => for source in Source.all { @change(who, source) }
     :burst => for i in 0..160 { @change(who, Source.all[i % 3]) }
+    :run(source) => for _ in 0..5 { @change(who, source) }
     :poll(asks) => @readers[at].start_poll(edit @rig, asks)
     :collect(asks) => {
       @readers[at].start_poll(edit @rig, asks)
@@ -249,12 +255,12 @@ test "each poll gets just the events that it names, and a confirmation removes j
   is_small: Bool,
   moves: List<(Who, Move)>,
 ) {
-  play(if is_small { 5 } else { 300 }, moves)
+  play(if is_small { 5 } else { 100 }, moves)
 }
 
 test "events leave the middle of a full queue, while more arrive between an answer's fragments" {
   asks: Asks = [Ask { topic: each(Topic.all) }, Ask { topic: each(Topic.all) }]
-  play(300, [
+  play(100, [
     (:second, :burst),
     (:second, :burst),
     (:first, :poll(asks)),

@@ -16,14 +16,21 @@ pub type Overflow = clear | unannounced | announced
 const max_newer = 64
 
 pub type EventQueue {
-  pub readonly capacity: Size,
+  pub readonly capacity: Size,  // for each class
   pub readonly overflow: Overflow = :clear,
   older: Frozen<List<Event>> = Frozen.of([]),
   newer: List<Event> = [],
+  counts: [Size; 3] = [0; 3],  // for each class
   next_id: EventId = 0,
 }
-  claim @older.size + @newer.size <= @capacity
+  claim every class: Class {
+    @counts[Int(class)] == count_in(class, @older[..] + @newer) and @counts[Int(class)] <= @capacity
+  }
   claim is_in_order(@older[..] + @newer, @next_id)
+
+spec fn count_in(class: Class, events: [Event]) -> Int {
+  events.count(event => event.change.class == class)
+}
 
 // Events are in the order that they happened, and no two can be mistaken for each other.
 spec fn is_in_order(events: [Event], next_id: EventId) -> Bool {
@@ -61,33 +68,83 @@ pub fn EventQueue.has_overflowed(self) -> Bool {
   @overflow is not :clear
 }
 
-// Whether this queue has all the events that it had before, followed by as many of these changes as
+// How many more events of this class there's room for.
+pub spec fn EventQueue.room_for(self, class: Class) -> Int {
+  @capacity - count_in(class, @queued())
+}
+
+pub spec fn EventQueue.has_room_in_every_class(self) -> Bool {
+  @room_for(:one) > 0 and @room_for(:two) > 0 and @room_for(:three) > 0
+}
+
+// Those of these changes that there's room for, in order. Only its own class can crowd one out.
+spec fn EventQueue.fitting(self, changes: [Change]) -> [Change] {
+  claim result.size <= changes.size
+
+  change = changes.last() else return []
+  earlier = changes[..changes.size - 1]
+  has_room = earlier.count(it => it.class == change.class) < @room_for(change.class)
+  if has_room { @fitting(earlier) + [change] } else { @fitting(earlier) }
+}
+
+// Whether this queue has all the events that it had before, followed by those of these changes that
 // there was room for. If any was left out, that's a loss that has yet to be announced.
 pub spec fn EventQueue.has_added(self, changes: [Change], before: EventQueue) -> Bool {
   had = before.queued().size
-  added = min(changes.size, before.capacity - had)
+  added = before.fitting(changes)
   @capacity == before.capacity
-    and @queued().size == had + added
+    and @queued().size == had + added.size
     and before.queued().is_prefix_of(@queued())
-    and (every i in 0..added { @queued()[had + i].change == changes[i] })
-    and @overflow == if added < changes.size { :unannounced } else { before.overflow }
+    and (every i in 0..added.size { @queued()[had + i].change == added[i] })
+    and @overflow == if added.size < changes.size { :unannounced } else { before.overflow }
+}
+
+spec fn alarms_in(changes: [Change]) -> [Change] { changes.filter(it => it.class is :one) }
+
+// Whatever else is queued or arrives with them, alarms all get in while they alone would fit.
+pub proof fn no_alarm_is_crowded_out(before: EventQueue, changes: [Change], after: EventQueue) {
+  spec had = alarms_in(before.queued().map(event => event.change))
+
+  require after.has_added(changes, before), had.size + alarms_in(changes).size <= before.capacity
+
+  claim alarms_in(after.queued().map(event => event.change)) == had + alarms_in(changes)
+
+  prove had.size == count_in(:one, before.queued())
+  alarms_fit(before, changes)
+  prove after.queued().map(event => event.change)
+    == before.queued().map(event => event.change) + before.fitting(changes)
+}
+
+proof fn alarms_fit(queue: EventQueue, changes: [Change]) {
+  require alarms_in(changes).size <= queue.room_for(:one)
+  claim alarms_in(queue.fitting(changes)) == alarms_in(changes)
+
+  if not changes.is_empty() { alarms_fit(queue, changes[..changes.size - 1]) }
 }
 
 pub fn EventQueue.add_all(edit self, changes: [Change]) {
   claim @has_added(changes, old self)
 
-  for change in changes { @add(change) }
+  for done, change in changes {
+    invariant @has_added(changes[..done], old self)
+    invariant every class: Class {
+      @room_for(class)
+        == max((old self).room_for(class) - changes[..done].count(it => it.class == class), 0)
+    }
+
+    @add(change)
+  }
 }
 
 fn EventQueue.add(edit self, change: Change) {
-  // A change joins the end of the queue if there's room, and otherwise its loss is recorded.
-  claim if old @events().size < @capacity {
+  // A change joins the end of the queue if its class has room, and otherwise its loss is recorded.
+  claim if (old self).room_for(change.class) > 0 {
     @events() == old @events() + [Event { id: old @next_id, change }] and @overflow == old @overflow
   } else {
     @events() == old @events() and @overflow is :unannounced
   }
 
-  if @size() >= @capacity {
+  if @counts[Int(change.class)] >= @capacity {
     @overflow = :unannounced
     return
   }
@@ -98,6 +155,7 @@ fn EventQueue.add(edit self, change: Change) {
   }
 
   @newer.push(Event { id: @next_id, change })
+  @counts[Int(change.class)] += 1
   @next_id += 1
 }
 
@@ -113,7 +171,21 @@ pub fn EventQueue.confirm(edit self, carried: Set<EventId>) {
   // A loss that the master hasn't heard of isn't forgotten.
   claim if old @overflow is :unannounced { @overflow is :unannounced }
 
-  @older = Frozen.of(@events().filter(event => not carried.has(event.id)))
+  // One that it has heard of is over once every class has room.
+  claim if old @overflow is :announced { (@overflow is :clear) == @has_room_in_every_class() }
+
+  left = @events().filter(event => not carried.has(event.id))
+  @counts = count_by_class(left)
+  @older = Frozen.of(left)
   @newer = []
-  if @overflow is :announced and @size() < @capacity { @overflow = :clear }
+  if @overflow is :announced and @counts.all(count => count < @capacity) { @overflow = :clear }
+}
+
+fn count_by_class(events: [Event]) -> [Size; 3] {
+  claim every class: Class { result[Int(class)] == count_in(class, events) }
+
+  var counts: [Size; 3] = [0; 3]
+  for event in events { counts[Int(event.change.class)] += 1 }
+
+  counts
 }

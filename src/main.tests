@@ -1,4 +1,5 @@
 // These tests run the real main on a simulated network and clock.
+import cursor
 import tasks
 import server/scenarios {
   checkpoint, close, connect_to, main_host, move_clock, run_command, send_sigterm, wait,
@@ -520,5 +521,74 @@ test "a command that was refused is refused again when it's resent after a repai
     instruct(["repair 2 local"])
     expect status_of("c3 03", half_open) == "00" and status_of("c4 04", half_open) == "07"
     expect status_line("gate 2:") == "gate 2: 0.0% open, 0.0 m3/s"
+  })
+}
+
+// ## Room for each class
+
+const all_classes = "3c 02 06 3c 03 06 3c 04 06"
+
+// Polls, and lists the events and any overflow, as in "analog 1 = 1000, binary 23 = 1, overflow".
+fn poll_for(classes: Str, sequence: Int, master: Master = Master {}) -> Text {
+  response = hex.bytes(master.ask("c{sequence} 01 {classes}"))
+  var input = cursor.new(response[4..]), seen = List<Text>()
+  while not input.is_at_end() {
+    header = hex.text(input.bytes(3))
+    expect header is "02 02 28" | "20 03 28"
+    for _ in 0..input.le16() {
+      (index, flags) = (input.le16(), input.u8())
+      is_binary = header == "02 02 28"
+      seen.push(
+        if is_binary { "binary {index} = {flags >> 7}" } else { "analog {index} = {input.le32()}" }
+      )
+      _ = input.bytes(6)
+    }
+  }
+
+  if (response[3] & 0x08) != 0 { seen.push("overflow") }
+  seen.join(", ")
+}
+
+const three_inflows = "analog 1 = 1000, analog 1 = 2000, analog 1 = 3000"
+
+test "readings don't crowd out an alarm, and the overflow lasts while they're unread"
+    with scenarios {
+  with_calm_dam(3, () => {
+    instruct(["inflow 100", "inflow 200", "inflow 300", "inflow 400", "fault 3 power"])
+    expect poll_for("3c 02 06", 0) == "binary 23 = 1, overflow"
+    expect Master {}.ask("c0 00") == "" and Master {}.ask("c1 15") == "c1 81 88 08"
+    expect poll_for("3c 04 06", 2) == "{three_inflows}, overflow"
+    expect Master {}.ask("c2 00") == "" and Master {}.ask("c3 15") == "c3 81 80 00"
+  })
+}
+
+test "full classes keep their events in one order, across a reconnect" with scenarios {
+  with_calm_dam(3, () => {
+    instruct(["inflow 100", "fault 3 power", "inflow 200", "repair 3 power"])
+    instruct(["inflow 300", "fault 3 local"])
+    expect status_line("master 1:") == "master 1: 6 events queued"
+    six = "analog 1 = 1000, binary 23 = 1, analog 1 = 2000, binary 23 = 0, "
+      + "analog 1 = 3000, binary 24 = 1"
+    expect poll_for(all_classes, 0) == six
+    close("a")
+    expect poll_for(all_classes, 0) == six
+  })
+}
+
+test "a full class loses its newest alarm, and a reading still has room" with scenarios {
+  with_calm_dam(3, () => {
+    instruct(["fault 3 power", "repair 3 power", "fault 3 power", "repair 3 power", "inflow 100"])
+    expect poll_for(all_classes, 0)
+      == "binary 23 = 1, binary 23 = 0, binary 23 = 1, analog 1 = 1000, overflow"
+  })
+}
+
+test "a class is only full for the master that hasn't collected it" with scenarios {
+  with_calm_dam(3, () => {
+    instruct(["inflow 100", "inflow 200", "inflow 300"])
+    expect poll_for("3c 04 06", 0) == three_inflows and Master {}.ask("c0 00") == ""
+    instruct(["inflow 400", "fault 3 power"])
+    expect poll_for(all_classes, 1) == "analog 1 = 4000, binary 23 = 1"
+    expect poll_for(all_classes, 0, second_master()) == "{three_inflows}, binary 23 = 1, overflow"
   })
 }

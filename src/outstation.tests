@@ -109,12 +109,15 @@ fn ask(edit rig: Rig, who: Who, request: Str) -> Text {
 }
 
 test "if an operate's own event is lost, each master's next response says so" {
-  var rig = Rig(queue_size: 2)
-  rig.station.follow(:fault(2, :power), Moment.epoch())
-  rig.station.follow(:repair(2, :power), Moment.epoch())
+  // The other gate's "opening" contact fills class 2.
+  var rig = Rig(queue_size: 1)
+  for header in ["c0 03", "c1 04"] {
+    _ = ask(edit rig, :second, "{header} 29 02 17 01 01 f4 01 00")
+  }
+
   control = "29 02 17 01 00 f4 01 00"
-  expect ask(edit rig, :first, "c0 03 {control}") == "c0 81 82 00 {control}"
-  expect ask(edit rig, :first, "c1 04 {control}") == "c1 81 82 00 {control}"
-  expect ask(edit rig, :first, "c1 04 {control}") == "c1 81 82 08 {control}"
-  expect ask(edit rig, :second, "c0 15") == "c0 81 82 08"
+  expect ask(edit rig, :first, "c0 03 {control}") == "c0 81 84 00 {control}"
+  expect ask(edit rig, :first, "c1 04 {control}") == "c1 81 84 00 {control}"
+  expect ask(edit rig, :first, "c1 04 {control}") == "c1 81 84 08 {control}"
+  expect ask(edit rig, :second, "c2 15") == "c2 81 84 08"
 }

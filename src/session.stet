@@ -236,13 +236,18 @@ fn Session.handle(edit self, request: Request, edit plant: Plant, now: Monotonic
   claim if request.function is not :read | :confirm { identical(@queue, old @queue) }
   claim @connection == old @connection
 
-  // An overflow is in every response, until a fragment that came after the loss is confirmed.
+  // An overflow is in every response, until a fragment that came after the loss is confirmed and
+  // every class has room.
   claim if result is some(response) {
     response.indications.has_overflowed == @queue.has_overflowed()
   }
 
   claim if old @queue.has_overflowed() and not @queue.has_overflowed() {
     (old self).is_confirmed_by(request) and old @queue.overflow is :announced
+  }
+
+  claim if (old self).is_confirmed_by(request) and old @queue.overflow is :announced {
+    (@queue.overflow is :clear) == @queue.has_room_in_every_class()
   }
 
   claim if old @queue.overflow is :clear { @queue.overflow is :clear }

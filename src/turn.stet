@@ -126,15 +126,18 @@ spec fn Turn.awaits_only_what_was_sent(self) -> Bool {
 
 // A response shows any overflow from before its request, unless that request ended it. So if an
 // operate's own event is lost, it's the next response that says so. An overflow is only announced
-// by a fragment that asks to be confirmed, and only ends at a confirmation after that.
+// by a fragment that asks to be confirmed, and ends just when a confirmation after that leaves room
+// in every class.
 spec fn Turn.reports_overflow(self) -> Bool {
   (was, is_now) = (@before.queue.overflow, @after.queue.overflow)
   is_due = was is not :clear and is_now is not :clear
   if @response is some(response) and response.indications.has_overflowed != is_due { return false }
+  is_over = @is_confirmation() and @after.queue.has_room_in_every_class()
   match (was, is_now) {
     (:unannounced, :announced) =>
       @response?.reply.needs_confirm == true and @after.transfer is not none
-    (:announced, :clear) => @is_confirmation()
+    (:announced, :clear) => is_over
+    (:announced, :announced) => not is_over
     (:clear | :announced, :unannounced) => @changed_the_dam()
     else => was == is_now
   }

@@ -60,6 +60,12 @@ def wait_for_openings(master, expected):
         time.sleep(0.1)
 
 
+def send_all_gates(master, opening, count=GATES):
+    objects = struct.pack("<BBBH", 41, 2, 0x28, count)
+    objects += b"".join(struct.pack("<HhB", i % GATES, opening, 0) for i in range(count))
+    assert master.ask(SELECT, objects)[4:] == objects and master.ask(OPERATE, objects)[4:] == objects
+
+
 def every_master_moves_its_own_gate_at_once():
     def work(address):
         master = connect(address)
@@ -70,19 +76,18 @@ def every_master_moves_its_own_gate_at_once():
 
 
 def the_largest_control_request_works():
-    objects = struct.pack("<BBBH", 41, 2, 0x28, 407)
-    objects += b"".join(struct.pack("<HhB", i % GATES, 1000, 0) for i in range(407))
     master = connect(1)
-    assert master.ask(SELECT, objects)[4:] == objects and master.ask(OPERATE, objects)[4:] == objects
+    send_all_gates(master, 1000, count=407)
     wait_for_openings(master, [1000] * GATES)
 
 
 def full_queues_come_out_in_order_after_a_reconnect():
-    room = QUEUE_SIZE - len(connect(1).poll(EVENT_CLASSES))
+    connect(1).poll(EVENT_CLASSES)
     instruct(["fault 1 power", "repair 1 power"] * (QUEUE_SIZE // 2 + 1))
 
-    # Master 1 has just emptied its queue. The others' queues still had the gates' events.
-    for address, count in [(1, QUEUE_SIZE), (64, room)]:
+    # Master 1 has just emptied its queue. The others' queues still had the gates' events,
+    # which take no room from alarms.
+    for address in [1, 64]:
         abandoned = connect(address)
         abandoned.ask(READ, ALARMS)
         abandoned.close()
@@ -90,13 +95,21 @@ def full_queues_come_out_in_order_after_a_reconnect():
         master = connect(address)
         alarms = master.poll(ALARMS)
         assert master.saw_overflow
-        assert [(point.index, point.value) for point in alarms] == [(7, 1 - i % 2) for i in range(count)]
+        assert [(point.index, point.value) for point in alarms] == [(7, 1 - i % 2) for i in range(QUEUE_SIZE)]
         assert master.ask(READ, ALARMS)[3:] == b"\0"
 
 
 def the_largest_read_gets_everything_once():
+    # The alarms have filled class 1, and these fill the other two.
+    instruct(["inflow 100", "inflow 0"] * (QUEUE_SIZE // 2))
+    master = connect(1)
+    for _ in range(QUEUE_SIZE // (2 * GATES)):
+        send_all_gates(master, 0)
+        send_all_gates(master, 1000)
+    wait_for_openings(master, [1000] * GATES)
+
     points = connect(2).poll(((CLASS_0 + EVENT_CLASSES) * 171)[:2046])
-    assert len(points) == QUEUE_SIZE + 5 + 14 * GATES
+    assert len(points) == 3 * QUEUE_SIZE + 5 + 14 * GATES
 
 
 def noise_harms_nobody():
