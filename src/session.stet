@@ -23,7 +23,8 @@ data Exchange { request: Request, reply: Reply, selected_at: MonotonicTime? = no
 pub data Selection { request: Request, made_at: MonotonicTime }
 
 // A fragment of a read's response that the master has yet to confirm, and the parts that follow it.
-pub data Transfer { sent: Reply, part: Part, rest: List<Part> }
+// Those are shared, since each change that has an event copies every session.
+pub data Transfer { sent: Reply, part: Part, rest: Frozen<List<Part>> }
 
 // Whether the part's bytes are what was sent, and all of the parts' events are still queued.
 spec fn Transfer.is_true_to(self, queue: EventQueue) -> Bool {
@@ -413,7 +414,7 @@ fn Session.send_first_of(edit self, take parts: List<Part>, header: Reply) -> Re
   reply = Reply { ..header, objects: part.objects, is_final, needs_confirm }
   if needs_confirm {
     @queue.announce()
-    @transfer = Transfer { sent: reply, part, rest: parts }
+    @transfer = Transfer { sent: reply, part, rest: Frozen.of(parts) }
   }
 
   reply
@@ -430,7 +431,7 @@ fn Session.confirm(edit self, sequence: Sequence) -> Reply? {
   )
   @queue.confirm(transfer.part.event_ids)
   if transfer.rest.is_empty() { return none }
-  @send_first_of(transfer.rest, Reply {
+  @send_first_of(transfer.rest.value, Reply {
     sequence: application.following(sequence),
     is_first: false,
   })

@@ -48,6 +48,12 @@ def instruct(lines):
             assert replies.readline() == "ok\n", line
 
 
+def status():
+    with socket.create_connection((HOST, PORT + 1), timeout=120) as console:
+        console.sendall(f"{TOKEN}\nstatus\nquit\n".encode())
+        return console.makefile().read().splitlines()[1:-1]
+
+
 def openings(master):
     gauges = [point.value for point in master.poll(CLASS_0) if point.group == 30]
     return gauges[3::2]
@@ -99,15 +105,30 @@ def full_queues_come_out_in_order_after_a_reconnect():
         assert master.ask(READ, ALARMS)[3:] == b"\0"
 
 
-def the_largest_read_gets_everything_once():
-    # The alarms have filled class 1, and these fill the other two.
-    instruct(["inflow 100", "inflow 0"] * (QUEUE_SIZE // 2))
-    master = connect(1)
+def real_time_is_kept_with_every_class_full():
+    # Masters 1 and 64 have collected their alarms, so all three classes need filling.
+    instruct(["fault 1 power", "repair 1 power", "inflow 100", "inflow 0"] * (QUEUE_SIZE // 2))
+    masters = [connect(address) for address in MASTERS]
     for _ in range(QUEUE_SIZE // (2 * GATES)):
-        send_all_gates(master, 0)
-        send_all_gates(master, 1000)
-    wait_for_openings(master, [1000] * GATES)
+        send_all_gates(masters[0], 0)
+        send_all_gates(masters[0], 1000)
 
+    # Every second the gates turn around, and each master asks for all its events and confirms none.
+    began, seconds_before = time.monotonic(), int(status()[0].split()[1])
+    with concurrent.futures.ThreadPoolExecutor(len(MASTERS)) as pool:
+        for opening in [0, 1000] * 4:
+            send_all_gates(masters[0], opening)
+            list(pool.map(lambda master: master.ask(READ, EVENT_CLASSES), masters))
+            time.sleep(1)
+    passed, lines = time.monotonic() - began, status()
+
+    # The status has whole seconds, and the exercise may have up to one more to catch up.
+    assert int(lines[0].split()[1]) - seconds_before > passed - 2, "the exercise fell behind"
+    assert lines[1 + GATES:] == [f"master {it}: 30,000 events queued, overflowed" for it in MASTERS]
+    wait_for_openings(masters[0], [1000] * GATES)
+
+
+def the_largest_read_gets_everything_once():
     points = connect(2).poll(((CLASS_0 + EVENT_CLASSES) * 171)[:2046])
     assert len(points) == 3 * QUEUE_SIZE + 5 + 14 * GATES
 
@@ -123,6 +144,7 @@ try:
     assert server.stdout.readline() and server.stdout.readline(), "the server didn't start"
     for check in [every_master_moves_its_own_gate_at_once, the_largest_control_request_works,
                   full_queues_come_out_in_order_after_a_reconnect,
+                  real_time_is_kept_with_every_class_full,
                   the_largest_read_gets_everything_once, noise_harms_nobody]:
         began = time.monotonic()
         check()
