@@ -78,20 +78,20 @@ pub spec fn EventQueue.has_room_in_every_class(self) -> Bool {
 }
 
 // Those of these changes that there's room for, in order. Only its own class can crowd one out.
-spec fn EventQueue.fitting(self, changes: [Change]) -> [Change] {
+spec fn fitting(changes: [Change], queued: [Event], capacity: Int) -> [Change] {
   claim result.size <= changes.size
 
   change = changes.last() else return []
   earlier = changes[..changes.size - 1]
-  has_room = earlier.count(it => it.class == change.class) < @room_for(change.class)
-  if has_room { @fitting(earlier) + [change] } else { @fitting(earlier) }
+  ahead = count_in(change.class, queued) + earlier.count(it => it.class == change.class)
+  fitting(earlier, queued, capacity) + if ahead < capacity { [change] } else { [] }
 }
 
 // Whether this queue has all the events that it had before, followed by those of these changes that
 // there was room for. If any was left out, that's a loss that has yet to be announced.
 pub spec fn EventQueue.has_added(self, changes: [Change], before: EventQueue) -> Bool {
   had = before.queued().size
-  added = before.fitting(changes)
+  added = fitting(changes, before.queued(), before.capacity)
   @capacity == before.capacity
     and @queued().size == had + added.size
     and before.queued().is_prefix_of(@queued())
@@ -112,12 +112,13 @@ pub proof fn no_alarm_is_crowded_out(before: EventQueue, changes: [Change], afte
   prove had.size == count_in(:one, before.queued())
   alarms_fit(before, changes)
   prove after.queued().map(event => event.change)
-    == before.queued().map(event => event.change) + before.fitting(changes)
+    == before.queued().map(event => event.change)
+      + fitting(changes, before.queued(), before.capacity)
 }
 
 proof fn alarms_fit(queue: EventQueue, changes: [Change]) {
   require alarms_in(changes).size <= queue.room_for(:one)
-  claim alarms_in(queue.fitting(changes)) == alarms_in(changes)
+  claim alarms_in(fitting(changes, queue.queued(), queue.capacity)) == alarms_in(changes)
 
   if not changes.is_empty() { alarms_fit(queue, changes[..changes.size - 1]) }
 }

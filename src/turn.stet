@@ -147,12 +147,4 @@ spec fn Turn.reports_overflow(self) -> Bool {
 pub proof fn recording_keeps_the_rules(turn: Turn, news: [Change], recorded: Session) {
   require turn.keeps_the_rules([]), turn.changed_the_dam(), recorded.has_recorded(news, turn.after)
   claim Turn { ..turn, after: recorded }.keeps_the_rules(news)
-
-  // These keep the proof quick.
-  prove turn.request.function is :operate and turn.is_on_same_connection()
-  prove every earlier: Request {
-    recorded.kept_reply_to(earlier) == turn.after.kept_reply_to(earlier)
-  }
-
-  prove Turn { ..turn, after: recorded }.keeps_a_whole_command()
 }
