@@ -1,7 +1,8 @@
 # Notes
 
 ## Open questions
-None.
+- Should a direct operate that asks for no reply (function 6) be in the debrief? A line ends with its reply's status, and this has none, so for now it has no line. It never moves a gate.
+- Should a `pause` overtake other commands on the console that's waiting for its own `advance`? For now it ends the advance only if it's that console's next line. Behind another command it waits its turn, so that commands that are piped in keep their exercise times.
 
 ## What must always hold
 1. A gate only starts to move when my operate request matches the selection that I've just made, before that expires. Nobody else's selection will do, and each selection works once.
@@ -11,6 +12,8 @@ None.
 5. A gate goes toward where it was sent at the instructor's speed, never past it, and stays there. No fault, or repair of one, sets it moving.
 6. A damaged, incomplete or misaddressed message does nothing, and doesn't stop the exercise for anyone else.
 7. However many analog events pile up in my queue, they never cost me an alarm.
+8. The same orders and instructions at the same exercise times give the same dam, the same debrief and the same events apart from their times, however I pause, speed or advance.
+9. Every order that a gate took is in the debrief exactly once, under its master, or is counted as dropped.
 
 ## Other rules
 - A master is a link address that the scenario lists, and its selection is tied to its connection. A reconnect keeps its events and cancels its selection. Anyone who can reach the port can use any listed address.
@@ -28,5 +31,10 @@ None.
 - A read gets whatever exists of what it names, and an error indication for the rest. One that can't be parsed, or has a qualifier that reads don't take, gets only the error.
 - An analog input has an event when it moves by its deadband, and a flow also when it falls to zero. An opening also has one when its gate stops at a new reading, or its sensor fails or is repaired. Events have the machine's time.
 - Frames that are damaged, or are from or for an unlisted address, get no reply. A frame that's cut short takes what follows as its missing bytes, so requests in up to the next 282 bytes are lost with it. A connection is closed if it doesn't begin with 05 64, or is silent for 10 minutes, or for 30 seconds within a frame. Noise or a damaged frame doesn't shorten the 10 minutes, unless it ends as a frame could begin.
-- The exercise begins when the program starts, and moves in steps of 100 ms. If the machine stalls for more than a second, the exercise waits for it. Script entries with the same time go in the file's order. Each gives the events that it would at the console, however soon it's undone.
+- The exercise begins when the program starts, and moves in steps of 100 ms of exercise time, at any speed. If the machine falls more than a real second behind, the exercise waits for it. Script entries with the same time go in the file's order. Each gives the events that it would at the console, however soon it's undone.
+- After a resume or a change of speed, the next step comes a whole step later, and nothing is caught up. A `resume` or a `speed` that changes nothing doesn't disturb the clock.
+- An advance goes on if its console is closed, and `speed` doesn't end it. Its reply is the clock line as it ended, even if another console has resumed since.
+- A script's `pause` holds even if there's no console to resume from.
+- In the debrief, an invalid control has its reply's status like any other, so it's NO_SELECT in an operate. A jammed gate's order is a SUCCESS. An instruction that changes nothing still has a line.
+- The peak goes by the true level, before it's rounded. It counts the starting level, and one that a `level` set, however briefly.
 - Levels are within 100,000 m of zero, and flows are at most 1,000,000 m³/s, so that every reading fits in 32 bits.
