@@ -5,10 +5,12 @@ import shared_state
 import server/auth_throttle
 import server/config
 import server/listener
+import ./exercise_clock { Command, Mistake }
 import ./gate { Gate }
 import ./instruction { Instruction }
 import ./link { Address }
 import ./outstation { Outstation, Shared }
+import ./pacing
 import ./session { Session }
 
 const max_line_size = 1024
@@ -19,6 +21,9 @@ const help = """
   repair GATE jam|power|local|sensor
   inflow M3S
   level METERS
+  pause
+  resume
+  speed N
   quit
   """
 
@@ -62,6 +67,12 @@ fn reply_to(command: Str) -> Text {
     return shared_state.read(Shared, station => status(station)) + "ok"
   }
 
+  {
+    if exercise_clock.read_command(command) is some(setting) { return set_clock(setting) }
+  } catch Mistake(mistake) {
+    return "error: {mistake.message}"
+  }
+
   action = Instruction.read(command) else return "error: that isn't a command; try `help`"
   shared_state.change(Shared, (station, _) => station.follow(action, Clock.now())) catch misfit {
     return "error: {misfit.message}"
@@ -70,10 +81,19 @@ fn reply_to(command: Str) -> Text {
   "ok"
 }
 
+fn set_clock(command: Command) -> Text {
+  shared_state.change(Shared, (station, tx) => {
+    station.set_clock(command)
+    tx.wake_all(pacing.clock_changed)
+  })
+
+  "ok"
+}
+
 // Tells the truth, including what the trainees' points hide.
 fn status(station: Outstation) -> Text {
   plant = station.plant
-  var text = "time {station.elapsed.seconds()} s, lake {plant.level.to_fixed(3)} m, "
+  var text = "time {station.clock.elapsed.seconds()} s, lake {plant.level.to_fixed(3)} m, "
   text.add("inflow {plant.inflow.to_fixed(1)} m3/s, outflow {plant.outflow().to_fixed(1)} m3/s\n")
   for index, each_gate in plant.gates {
     text.add(gate_line(index + 1, each_gate, plant.flow_through(each_gate)))
@@ -83,7 +103,7 @@ fn status(station: Outstation) -> Text {
     text.add(master_line(master, station.sessions.at(master)))
   }
 
-  text
+  text + "{station.clock.line()}\n"
 }
 
 fn gate_line(number: Int, of: Gate, flow: F64) -> Text {

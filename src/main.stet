@@ -4,13 +4,12 @@
 import cli
 import net
 import settings
-import shared_state
 import tasks
 import server/config
 import server/listener
 import ./console
-import ./gate
 import ./outstation { Outstation, Shared }
+import ./pacing
 import ./plant { Plant }
 import ./scenario { Dnp3, Scenario }
 import ./talk
@@ -24,18 +23,6 @@ data Options is cli.Cli {
   console: net.Address?,  // where instructors connect, with the token in INSTRUCTOR_TOKEN
 }
 
-// Steps the simulation in real time. If the machine stalls for longer than this, the exercise waits
-// for it, so that gates don't jump.
-const max_catch_up = 1s
-
-fn run_exercise() {
-  var due = Clock.monotonic() + gate.step_time
-  while tasks.sleep(max(due - Clock.monotonic(), 0s)) is :woke {
-    shared_state.change(Shared, (station, _) => station.step(Clock.now()))
-    due = max(due + gate.step_time, Clock.monotonic() - max_catch_up)
-  }
-}
-
 fn serve_masters(address: net.Address, dnp3: Dnp3) {
   has_listened = listener.serve(
     address.host,
@@ -44,7 +31,7 @@ fn serve_masters(address: net.Address, dnp3: Dnp3) {
     port => Console.line("listening on {address.line_with_port(port)}"),
     connection => talk.handle_connection(edit connection, dnp3),
     talk.send_goodbye,
-    background: run_exercise,
+    background: pacing.run_exercise,
   )
   if not has_listened { tasks.quit(1) }
 }

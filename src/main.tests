@@ -5,6 +5,7 @@ import server/scenarios {
   checkpoint, close, connect_to, main_host, move_clock, run_command, send_sigterm, wait,
   write_bytes,
 }
+import ./exercise_clock { Seconds }
 import ./hex
 import ./link { Frame }
 import ./master { Master }
@@ -351,6 +352,7 @@ test "the status shows what the instructor and the trainee have done" with scena
       "gate 1: 5.0% open, 6.0 m3/s",
       "gate 2: 0.0% open, 0.0 m3/s, fault jam",
       "master 1: 22 events queued",
+      "clock 10.4 s, running, speed 1",
       "ok",
     ]
   })
@@ -591,4 +593,58 @@ test "a class is only full for the master that hasn't collected it" with scenari
     expect poll_for(all_classes, 1) == "analog 1 = 4000, binary 23 = 1"
     expect poll_for(all_classes, 0, second_master()) == "{three_inflows}, binary 23 = 1, overflow"
   })
+}
+
+// ## The clock
+
+fn clock_line() -> Text { status_line("clock ") }
+
+fn exercise_time() -> Duration {
+  seconds = Seconds.read(clock_line().words().list()[1]) else panic("that isn't a time")
+  100ms * seconds.units
+}
+
+// Checks the time that passes from one reading of the clock to the next, to within a step.
+fn expect_speed(speed: Int, meanwhile: fn()) {
+  (began, before) = (Clock.monotonic(), exercise_time())
+  meanwhile()
+  expected = (Clock.monotonic() - began) * speed
+  expect expected - 100ms <= exercise_time() - before <= expected + 100ms
+}
+
+test "the exercise runs at the speed that was set" with scenarios {
+  speed = each(1, 3, 97, 100)
+  with_calm_dam(() => {
+    instruct(["speed {speed}"])
+    expect_speed(speed, () => wait(3s))
+    expect clock_line().ends_with("running, speed {speed}")
+  })
+}
+
+test "a pause freezes the dam, a speed doesn't end it, and a resume makes up nothing"
+    with scenarios {
+  with_calm_dam(() => {
+    expect status_of("c3 03", half_open) == "00" and status_of("c4 04", half_open) == "00"
+    instruct(["inflow 1000000", "pause", "pause", "speed 2"])
+    (frozen, paused_at) = (type_line("status"), exercise_time())
+    wait(1m)
+    expect type_line("status") == frozen and frozen.ends_with("paused, speed 2\nok\n")
+
+    instruct(["resume"])
+    wait(925ms)
+    expect exercise_time() == paused_at + 2s
+  })
+}
+
+test "repeating a resume or a speed doesn't disturb the clock" with scenarios {
+  command = each("resume", "speed 1")
+  with_calm_dam(
+    () => expect_speed(
+      1,
+      () => for _ in 0..10 {
+        instruct([command])
+        wait(70ms)
+      },
+    )
+  )
 }

@@ -4,7 +4,7 @@ import shared_state { SharedState, Table, Visitor }
 import tasks
 import ./application { Request, Response }
 import ./events { Change }
-import ./gate
+import ./exercise_clock { Command, ExerciseClock }
 import ./instruction { Instruction, Misfit }
 import ./link { Address }
 import ./plant { Plant }
@@ -23,7 +23,7 @@ pub const change_limits: tasks.Limits = tasks.Limits { cpu: :per_slice(10s), mem
 pub type Outstation {
   pub readonly plant: Plant,
   pub readonly sessions: Table<Address, Session>,
-  pub readonly elapsed: Duration = 0s,
+  pub readonly clock: ExerciseClock = ExerciseClock(),
   // The scenario's masters. A proof knows nothing of what `sessions.keys()` returns.
   masters: Frozen<Set<Address>>,
   watcher: Watcher,
@@ -84,26 +84,35 @@ spec fn Outstation.has_only_reported(self, before: Outstation) -> Bool {
 pub fn Outstation.step(edit self, time: Moment) {
   claim @plant.coasted_from(old @plant)
 
-  // `advance` reports what time changes, and `follow` reports what each cue does.
-  claim never uses Plant.step except [Outstation.advance]
+  // `pass_time` reports what time changes, and `follow` reports what each cue does.
+  claim never uses Plant.step except [Outstation.pass_time]
   claim @has_only_reported(old self)
-  claim if @cues_done == old @cues_done { @has_reported(old self, time, none) }
+
+  spec is_paused = old @clock.mode is :paused
+  claim if is_paused { identical(self, old self) }
+  claim if not is_paused and @cues_done == old @cues_done { @has_reported(old self, time, none) }
 
   // A gate moves at its full speed, and the script only halts it by a fault of its own that's due.
-  claim @elapsed == old @elapsed + 100ms and @has_run_cues_since(old @cues_done)
-  claim every i in 0..@plant.gates.size {
+  claim if not is_paused {
+    @clock.elapsed == old @clock.elapsed + 100ms and @has_run_cues_since(old @cues_done)
+  }
+
+  claim is_paused or every i in 0..@plant.gates.size {
     @plant.gates[i].kept_pace_from((old @plant.gates)[i], @has_cued_halt(i, old @cues_done))
   }
 
-  @advance(time)
+  if @clock.mode is :paused { return }
+  @pass_time(time)
   @follow_script(time)
 }
 
-fn Outstation.advance(edit self, time: Moment) {
+pub fn Outstation.set_clock(edit self, command: Command) { @clock.obey(command) }
+
+fn Outstation.pass_time(edit self, time: Moment) {
   claim @has_reported(old self, time, none)
 
   @plant.step()
-  @elapsed += gate.step_time
+  @clock.step()
   @record_changes(time)
 }
 
@@ -147,7 +156,7 @@ spec fn Outstation.has_run_cues_since(self, first: Int) -> Bool {
 }
 
 spec fn Outstation.is_cue_due(self, at: Int) -> Bool {
-  @script.get(at) is some(cue) and cue.time() <= @elapsed
+  @script.get(at) is some(cue) and cue.time() <= @clock.elapsed
 }
 
 // Whether one of those cues halts this gate.
@@ -163,7 +172,7 @@ fn Outstation.follow_script(edit self, time: Moment) {
     @plant.gates[i].stood_from((old @plant.gates)[i], @has_cued_halt(i, old @cues_done))
   }
 
-  while @script.get(@cues_done) is some(cue) and cue.time() <= @elapsed {
+  while @script.get(@cues_done) is some(cue) and cue.time() <= @clock.elapsed {
     @follow(cue.action, time) catch _ { panic("the script was checked as it was read") }
     @cues_done += 1
   }

@@ -1,3 +1,4 @@
+import ./gate
 import ./hex
 import ./rig { Rig, Who }
 import ./samples
@@ -5,7 +6,7 @@ import ./samples
 fn begin(exercise: Scenario) -> Outstation { Outstation(exercise, Moment.epoch()) }
 
 fn Outstation.run_for(edit self, time: Duration) {
-  for _ in 0..time / gate.step_time { @step(Moment.epoch() + @elapsed + gate.step_time) }
+  for _ in 0..time / gate.step_time { @step(Moment.epoch() + @clock.elapsed + gate.step_time) }
 }
 
 test "cues happen on time whatever their order in the file, and ties go in that order" {
@@ -70,7 +71,7 @@ test "a script gives the same events as its commands do at the console" (cues: L
   for tick in 0..=5 {
     for (_, act) in cues.filter(cue => cue.0 == tick) {
       action = Instruction.read(command_for(act)) else panic("that isn't a command")
-      by_hand.follow(action, Moment.epoch() + by_hand.elapsed)
+      by_hand.follow(action, Moment.epoch() + by_hand.clock.elapsed)
     }
 
     expect scripted.sessions.at(1).queue.events() == by_hand.sessions.at(1).queue.events()
