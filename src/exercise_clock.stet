@@ -26,7 +26,7 @@ pub fn read_command(text: Str) -> Command? fails Mistake {
   }
 }
 
-pub fn read_speed(word: Str) -> Speed? { Speed.of(try word.parse_digits(10)) }
+fn read_speed(word: Str) -> Speed? { Speed.of(try word.parse_digits(10)) }
 
 pub type Mode = running | paused
 

@@ -13,8 +13,6 @@ pub type Instruction =
   | level(Meters)
 
 pub Instruction is Shown, FromText {
-  misfit = "must be `fault GATE KIND`, `repair GATE KIND`, `inflow M3S` or `level METERS`"
-
   fn text(self) -> Text {
     match self {
       :fault(number, fault) => "fault {number} {fault.name}"

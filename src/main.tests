@@ -1,5 +1,6 @@
 // These tests run the real main on a simulated network and clock.
 import cursor
+import json
 import tasks
 import server/scenarios {
   checkpoint, close, connect_to, main_host, move_clock, run_command, send_sigterm, wait,
@@ -10,6 +11,7 @@ import ./hex
 import ./link { Frame }
 import ./master { Master }
 import ./samples
+import ./scenario { Action, Cue }
 
 fn with_server(script: Str = "", scene: fn()) {
   file = samples.scenario_json("\"dnp3\": \{ \"masters\": [1, 2] }, \"script\": [{script}]")
@@ -647,4 +649,41 @@ test "repeating a resume or a speed doesn't disturb the clock" with scenarios {
       },
     )
   )
+}
+
+fn with_exercise(exercise: Scenario, scene: fn()) {
+  with_console(json.encode(exercise), () => {
+    instruct([token])
+    scene()
+  })
+}
+
+fn still_lake_with_a_break() -> Scenario {
+  var exercise = samples.still_lake()
+  for action in [Action.pause, :instruct(:fault(2, :jam)), :speed(5)] {
+    exercise.script.push(Cue { at_seconds: 20, action })
+  }
+
+  exercise
+}
+
+test "a script holds the start, and stops the clock after all its entries for that time"
+    with scenarios {
+  with_exercise(still_lake_with_a_break(), () => {
+    wait(2s)
+    expect clock_line() == "clock 0.0 s, paused, speed 1"
+    instruct(["speed 100", "resume"])
+    wait(2s)
+    expect clock_line() == "clock 20.0 s, paused, speed 5"
+    expect status_line("gate 2:").ends_with("fault jam")
+  })
+}
+
+test "a script can't resume, advance or debrief" with scenarios {
+  action = each("resume", "advance 1", "debrief")
+  file = samples.scenario_json("\"script\": [\{ \"at_seconds\": 1, \"action\": \"{action}\" }]")
+  scenarios.run(main, autostart: false, files: [("dam.json", file)], () => {
+    result = run_command("--listen 127.0.0.1:8090 --scenario dam.json")
+    expect result.exit_code == 2 and result.stderr.contains("`pause` or `speed N`")
+  })
 }

@@ -161,7 +161,9 @@ spec fn Outstation.is_cue_due(self, at: Int) -> Bool {
 
 // Whether one of those cues halts this gate.
 spec fn Outstation.has_cued_halt(self, index: Int, first: Int) -> Bool {
-  any at in first..@cues_done { @script.get(at) is some(cue) and cue.action.halts(index) }
+  any at in first..@cues_done {
+    @script.get(at) is some(cue) and cue.action is :instruct(given) and given.halts(index)
+  }
 }
 
 fn Outstation.follow_script(edit self, time: Moment) {
@@ -173,7 +175,14 @@ fn Outstation.follow_script(edit self, time: Moment) {
   }
 
   while @script.get(@cues_done) is some(cue) and cue.time() <= @clock.elapsed {
-    @follow(cue.action, time) catch _ { panic("the script was checked as it was read") }
+    match cue.action {
+      :instruct(given) => @follow(given, time) catch _ {
+        panic("the script was checked as it was read")
+      }
+      :pause => @set_clock(:pause)
+      :speed(speed) => @set_clock(:speed(speed))
+    }
+
     @cues_done += 1
   }
 }

@@ -1,6 +1,6 @@
 // Dams for tests: a small one with round numbers, and the one that comes with the program.
 import json
-import ./scenario { QueueSize, Scenario }
+import ./scenario { Cue, QueueSize, Scenario }
 
 // The gates move by 1% and 0.1% a second. At the starting level, each passes 1 m³/s for every 1%
 // that it's open, and 1,000 m³ moves the lake by a millimeter.
@@ -33,4 +33,21 @@ pub fn calm_json(queue_size: QueueSize = 1000) -> Text {
   for edit setup in calm.gates { setup.open_percent = 0 }
 
   json.encode(calm)
+}
+
+// The flood, held at its start.
+pub fn held_flood() -> Scenario {
+  var held = flood()
+  held.script.push(Cue { at_seconds: 0, action: :pause })
+  held
+}
+
+// That dam with closed gates, no inflow, and a script that only holds the start.
+pub fn still_lake() -> Scenario {
+  var still = flood()
+  still.script = [Cue { at_seconds: 0, action: :pause }]
+  still.lake.inflow_m3s = 0.0
+  for edit setup in still.gates { setup.open_percent = 0 }
+
+  still
 }

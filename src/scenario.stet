@@ -1,5 +1,6 @@
 // The instructor's file, which describes the dam and the exercise. README.md lists its fields.
 import json { Json }
+import ./exercise_clock
 import ./gate { Opening, Speed }
 import ./instruction { Instruction }
 import ./link { Address }
@@ -21,8 +22,37 @@ pub fn GateSetup.opening(self) -> Opening { @open_percent.units }
 
 pub type CueTime = Tenths where it >= 0
 
+// What a script may do. Only an instructor can start the clock again.
+pub type Action = instruct(Instruction) | pause | speed(exercise_clock.Speed)
+
+pub Action is Shown, FromText {
+  misfit = "must be `fault GATE KIND`, `repair GATE KIND`, `inflow M3S`, `level METERS`, `pause` or `speed N`, with N from 1 to 100"
+
+  fn text(self) -> Text {
+    match self {
+      :instruct(given) => "{given}"
+      :pause => "pause"
+      :speed(speed) => "speed {speed}"
+    }
+  }
+
+  fn read(text: Str) -> Action? {
+    match exercise_clock.read_command(text) catch _ { return none } {
+      none => :instruct(try Instruction.read(text))
+      some(:pause) => :pause
+      some(:speed(speed)) => :speed(speed)
+      some(:resume) => none
+    }
+  }
+}
+
+fn Action.fits(self, gate_count: Int, rating: Rating) -> Bool {
+  :instruct(given) = self else return true
+  given.misfit_for(gate_count, rating) is none
+}
+
 // Something that happens by itself, at a time that's counted from the start of the exercise.
-pub data Cue { at_seconds: CueTime, action: Instruction }
+pub data Cue { at_seconds: CueTime, action: Action }
 
 pub fn Cue.time(self) -> Duration { 100ms * @at_seconds.units }
 
@@ -60,5 +90,5 @@ pub data Scenario is Json {
   where 1 <= gates.size <= max_gates, "needs 1 to 64 gates",
     rating.covers(lake.level_m) and rating.covers(lake.alarm_level_m),
     "the lake's level and its alarm level must be within the rating table",
-    script.all(cue => cue.action.misfit_for(gates.size, rating) is none),
+    script.all(cue => cue.action.fits(gates.size, rating)),
     "the script names a gate that doesn't exist, or a level outside the rating table"

@@ -30,7 +30,12 @@ test "a script that couldn't be followed is refused" {
     `{ "at_seconds": 1, "action": "fault 3 jam" }`,
     `{ "at_seconds": 1, "action": "level 111" }`,
     `{ "at_seconds": 1, "action": "open 1" }`,
+    `{ "at_seconds": 1, "action": "speed 101" }`,
     `{ "at_seconds": -1, "action": "inflow 5" }`,
   )
   expect samples.scenario("\"script\": [{cue}]") fails json.Error { .. }
+}
+
+test "a script's action reads back from its text" (action: Action) {
+  expect Action.read("{action}") == action
 }
