@@ -24,6 +24,7 @@ const help = """
   pause
   resume
   speed N
+  advance SECONDS
   quit
   """
 
@@ -38,7 +39,7 @@ spec fn is_admitted() -> Bool { auth_throttle.verify_token_text returned :valid(
 
 pub fn handle_connection(edit connection: listener.Connection, tokens: config.Tokens) {
   // Without the token, no command is run, and all that's sent is one of two fixed refusals.
-  claim before reply_to(_) { is_admitted() }
+  claim before reply_to(_, _) { is_admitted() }
   claim never uses Shared except [reply_to]
   claim before listener.Connection.send(_, bytes) {
     is_admitted() or bytes == "error: wrong token\n" or bytes == "error: try again later\n"
@@ -57,18 +58,21 @@ pub fn handle_connection(edit connection: listener.Connection, tokens: config.To
     connection.mark_idle()
     line = connection.read_line(max_line_size).utf8_lossy()
     if line.trim() == "quit" { return }
-    connection.send("{reply_to(line.trim())}\n")
+    reply = reply_to(edit connection, line.trim())
+    connection.send("{reply}\n")
   }
 }
 
-fn reply_to(command: Str) -> Text {
+fn reply_to(edit connection: listener.Connection, command: Str) -> Text {
   if command == "help" { return "{help}\nok" }
   if command == "status" {
     return shared_state.read(Shared, station => status(station)) + "ok"
   }
 
   {
-    if exercise_clock.read_command(command) is some(setting) { return set_clock(setting) }
+    if exercise_clock.read_command(command) is some(setting) {
+      return set_clock(edit connection, setting)
+    }
   } catch Mistake(mistake) {
     return "error: {mistake.message}"
   }
@@ -81,13 +85,29 @@ fn reply_to(command: Str) -> Text {
   "ok"
 }
 
-fn set_clock(command: Command) -> Text {
-  shared_state.change(Shared, (station, tx) => {
-    station.set_clock(command)
-    tx.wake_all(pacing.clock_changed)
-  })
+fn set_clock(edit connection: listener.Connection, command: Command) -> Text {
+  ended_before = pacing.set_clock(command).advances_ended
+  if command is not :advance(_) { return "ok" }
+  await_advance(edit connection, ended_before)
+  "{pacing.read_clock().line_after_advance()}\nok"
+}
 
-  "ok"
+// The steps are taken in the background, so an advance still ends if its console is closed.
+fn await_advance(edit connection: listener.Connection, ended_before: Size) {
+  connection.flush()
+  loop {
+    outcome = connection.wait_for(
+      pacing.clock_changed,
+      100ms,
+      () => pacing.read_clock().advances_ended > ended_before,
+    )
+    if outcome is :condition_met { return }
+    if listener.is_draining() { fail listener.EndReason.draining }
+
+    // The instructor may have only this console. The line stays there, to be answered in its turn.
+    (next, rest) = connection.buffered().cut('\n')
+    if rest is not none and next.trim() == "pause" { _ = pacing.set_clock(:pause) }
+  }
 }
 
 // Tells the truth, including what the trainees' points hide.

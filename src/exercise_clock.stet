@@ -9,10 +9,15 @@ pub type Seconds = Decimal(1)
 // Exercise time only comes in whole steps, so nothing is rounded.
 pub fn in_seconds(time: Duration) -> Seconds { Seconds.units(time / 100ms) }
 
-pub type Command = pause | resume | speed(Speed)
+pub type Span = Seconds where 0.1 <= it <= 86_400
+
+pub type Command = pause | resume | speed(Speed) | advance(Span)
 
 pub table Mistake | message: Str {
   bad_speed       | "the speed must be a whole number from 1 to 100"
+  bad_span        | "an advance must be from 0.1 to 86400 seconds, in tenths"
+  not_paused      | "the exercise is running; pause first"
+  advancing       | "an advance is under way; wait for it, or pause first"
 }
 
 // Returns none if the text isn't about the clock at all.
@@ -22,35 +27,57 @@ pub fn read_command(text: Str) -> Command? fails Mistake {
     ["resume"] => :resume
     ["speed", word] if read_speed(word) is some(speed) => :speed(speed)
     ["speed", ..] => fail Mistake.bad_speed
+    ["advance", word] if read_span(word) is some(span) => :advance(span)
+    ["advance", ..] => fail Mistake.bad_span
     else => none
   }
 }
 
 fn read_speed(word: Str) -> Speed? { Speed.of(try word.parse_digits(10)) }
 
-pub type Mode = running | paused
+fn read_span(word: Str) -> Span? { Span.of(try Seconds.read(word)) }
+
+pub type Mode = running | paused | advancing(until: Duration)
 
 pub type ExerciseClock {
   pub readonly elapsed: Duration = 0s,
   pub readonly mode: Mode = :running,
   pub readonly speed: Speed = 1,
+  pub readonly advances_ended: Size = 0,
+  last_advance_end: Duration = 0s,
   resumes: Size = 0,
 }
 
 pub fn ExerciseClock.new() -> ExerciseClock { ExerciseClock {} }
 
-pub fn ExerciseClock.obey(edit self, command: Command) {
-  match command {
-    :pause => @mode = :paused
-    :resume => if @mode is :paused {
+pub fn ExerciseClock.obey(edit self, command: Command) fails Mistake {
+  match (command, @mode) {
+    (:pause, _) => @pause()
+    (:speed(speed), _) => @speed = speed
+    (:resume | :advance(_), :advancing(_)) => fail Mistake.advancing
+    (:resume, :running) => {}
+    (:resume, :paused) => {
       @mode = :running
       @resumes += 1
     }
-    :speed(speed) => @speed = speed
+    (:advance(_), :running) => fail Mistake.not_paused
+    (:advance(span), :paused) => @mode = :advancing(@elapsed + 100ms * span.units)
   }
 }
 
-pub fn ExerciseClock.step(edit self) { @elapsed += gate.step_time }
+fn ExerciseClock.pause(edit self) {
+  if @mode is :advancing(_) {
+    @advances_ended += 1
+    @last_advance_end = @elapsed
+  }
+
+  @mode = :paused
+}
+
+pub fn ExerciseClock.step(edit self) {
+  @elapsed += gate.step_time
+  if @mode is :advancing(until) and @elapsed >= until { @pause() }
+}
 
 // A stretch of running at one speed. Even the briefest pause ends it.
 pub data Run { number: Size, speed: Speed }
@@ -60,5 +87,16 @@ pub fn ExerciseClock.run(self) -> Run? {
 }
 
 pub fn ExerciseClock.line(self) -> Text {
-  "clock {in_seconds(@elapsed)} s, {@mode.name}, speed {@speed}"
+  mode = match @mode {
+    :running => "running"
+    :paused => "paused"
+    :advancing(_) => "advancing"
+  }
+
+  "clock {in_seconds(@elapsed)} s, {mode}, speed {@speed}"
+}
+
+// Another console may have started the clock again before the one that advanced is answered.
+pub fn ExerciseClock.line_after_advance(self) -> Text {
+  ExerciseClock { ..self, elapsed: @last_advance_end, mode: :paused }.line()
 }

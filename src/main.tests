@@ -687,3 +687,79 @@ test "a script can't resume, advance or debrief" with scenarios {
     expect result.exit_code == 2 and result.stderr.contains("`pause` or `speed N`")
   })
 }
+
+test "an advance runs just that far, and the commands behind it wait their turn" with scenarios {
+  with_exercise(samples.still_lake(), () => {
+    expect type_line("advance 12.5\nspeed 3\nadvance 0.1").lines()
+      == ["clock 12.5 s, paused, speed 1", "ok", "ok", "clock 12.6 s, paused, speed 3", "ok"]
+    wait(2s)
+    expect clock_line() == "clock 12.6 s, paused, speed 3"
+  })
+}
+
+test "a bad clock command says what's allowed, and changes nothing" with scenarios {
+  with_exercise(samples.still_lake(), () => {
+    for speed in ["0", "101", "1.5"] {
+      expect type_line("speed {speed}") == "error: the speed must be a whole number from 1 to 100\n"
+    }
+
+    for span in ["0", "0.05", "86400.1"] {
+      expect type_line("advance {span}")
+        == "error: an advance must be from 0.1 to 86400 seconds, in tenths\n"
+    }
+
+    expect clock_line() == "clock 0.0 s, paused, speed 1"
+    instruct(["resume"])
+    expect type_line("advance 1") == "error: the exercise is running; pause first\n"
+  })
+}
+
+fn colleague_types(text: Str) -> Text { send("colleague", text).utf8_lossy() }
+
+// A second instructor begins this.
+fn with_long_advance(scene: fn()) {
+  with_exercise(samples.still_lake(), () => {
+    connect_to("colleague", 9000)
+    expect colleague_types("{token}\nadvance 86400\n") == "ok\n"
+    scene()
+  })
+}
+
+test "others are answered during an advance, and can end it and begin their own" with scenarios {
+  with_long_advance(() => {
+    expect clock_line().ends_with("advancing, speed 1")
+    expect status_of("c3 03", half_open) == "00" and status_of("c4 04", half_open) == "00"
+    expect type_line("resume\nadvance 1")
+      == "error: an advance is under way; wait for it, or pause first\n".repeat(2)
+
+    ended_at = type_line("pause\nstatus\nadvance 86400")
+        .lines()
+        .first_where(it => it.contains("paused"))
+      else panic("it didn't pause")
+    expect colleague_types("") == "{ended_at}\nok\n"
+  })
+}
+
+test "an advance is ended by a pause that's the next line on its own console" with scenarios {
+  with_long_advance(() => {
+    replies = colleague_types("pause\r\n")
+    expect replies == "{clock_line()}\nok\nok\n" and exercise_time() < 24h
+  })
+}
+
+test "an advance outlasts its console" with scenarios {
+  with_long_advance(() => {
+    close("colleague")
+    before = exercise_time()
+    expect exercise_time() > before
+  })
+}
+
+test "a shutdown doesn't wait for an advance" with scenarios {
+  with_long_advance(() => {
+    since = checkpoint()
+    send_sigterm()
+    expect since.exit_codes() == [0]
+    expect checkpoint().at - since.at < 1000
+  })
+}

@@ -4,12 +4,12 @@ import shared_state { SharedState, Table, Visitor }
 import tasks
 import ./application { Request, Response }
 import ./events { Change }
-import ./exercise_clock { Command, ExerciseClock }
+import ./exercise_clock { Command, ExerciseClock, Mistake }
 import ./instruction { Instruction, Misfit }
 import ./link { Address }
 import ./plant { Plant }
 import ./points
-import ./scenario { Cue, Scenario }
+import ./scenario { Action, Cue, Scenario }
 import ./session { ConnectionId, Session, Superseded }
 import ./turn { Turn }
 import ./watcher { Watcher }
@@ -106,7 +106,7 @@ pub fn Outstation.step(edit self, time: Moment) {
   @follow_script(time)
 }
 
-pub fn Outstation.set_clock(edit self, command: Command) { @clock.obey(command) }
+pub fn Outstation.set_clock(edit self, command: Command) fails Mistake { @clock.obey(command) }
 
 fn Outstation.pass_time(edit self, time: Moment) {
   claim @has_reported(old self, time, none)
@@ -175,15 +175,16 @@ fn Outstation.follow_script(edit self, time: Moment) {
   }
 
   while @script.get(@cues_done) is some(cue) and cue.time() <= @clock.elapsed {
-    match cue.action {
-      :instruct(given) => @follow(given, time) catch _ {
-        panic("the script was checked as it was read")
-      }
-      :pause => @set_clock(:pause)
-      :speed(speed) => @set_clock(:speed(speed))
-    }
-
+    @follow_cue(cue.action, time) catch _ { panic("the script was checked as it was read") }
     @cues_done += 1
+  }
+}
+
+fn Outstation.follow_cue(edit self, action: Action, time: Moment) {
+  match action {
+    :instruct(given) => @follow(given, time)
+    :pause => @set_clock(:pause)
+    :speed(speed) => @set_clock(:speed(speed))
   }
 }
 

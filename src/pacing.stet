@@ -1,11 +1,11 @@
 // Decides when, in real time, the exercise takes each step. The steps are the same at any pace.
 import shared_state
 import tasks
-import ./exercise_clock { ExerciseClock, Run }
+import ./exercise_clock { Command, ExerciseClock, Run }
 import ./gate
 import ./outstation { Shared }
 
-// Wake this in any change that gives the clock a command.
+// This is woken by each command to the clock, and by a step that leaves it paused.
 pub const clock_changed: tasks.Notify = tasks.Notify.new()
 
 // If the machine falls further behind than this, the exercise waits for it, so that gates don't
@@ -14,11 +14,23 @@ const max_catch_up = 1s
 
 pub fn read_clock() -> ExerciseClock { shared_state.read(Shared, station => station.clock) }
 
+// Returns the clock as the command leaves it.
+pub fn set_clock(command: Command) -> ExerciseClock {
+  shared_state.change(Shared, (station, tx) => {
+    station.set_clock(command)
+    tx.wake_all(clock_changed)
+    station.clock
+  })
+}
+
 // Runs until it's canceled.
 pub fn run_exercise() {
   while tasks.yield_now() {
-    if read_clock().run() is some(run) {
+    clock = read_clock()
+    if clock.run() is some(run) {
       keep_pace(run)
+    } else if clock.mode is :advancing(_) {
+      step()
     } else {
       _ = clock_changed.wait_until(forever, () => read_clock().mode is not :paused)
     }
@@ -38,6 +50,13 @@ fn keep_pace(run: Run) {
     has_ended = clock_changed.wait_until(wait, () => read_clock().run() != run)
     if has_ended or tasks.is_canceled() { return }
 
-    shared_state.change(Shared, (station, _) => station.step(Clock.now()))
+    step()
   }
+}
+
+fn step() {
+  shared_state.change(Shared, (station, tx) => {
+    station.step(Clock.now())
+    if station.clock.mode is :paused { tx.wake_all(clock_changed) }
+  })
 }

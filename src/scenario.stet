@@ -41,7 +41,7 @@ pub Action is Shown, FromText {
       none => :instruct(try Instruction.read(text))
       some(:pause) => :pause
       some(:speed(speed)) => :speed(speed)
-      some(:resume) => none
+      some(:resume | :advance(_)) => none
     }
   }
 }
