@@ -25,6 +25,7 @@ const help = """
   resume
   speed N
   advance SECONDS
+  debrief
   quit
   """
 
@@ -67,6 +68,10 @@ fn reply_to(edit connection: listener.Connection, command: Str) -> Text {
   if command == "help" { return "{help}\nok" }
   if command == "status" {
     return shared_state.read(Shared, station => status(station)) + "ok"
+  }
+
+  if command == "debrief" {
+    return shared_state.read(Shared, station => station.debrief.report()) + "ok"
   }
 
   {

@@ -763,3 +763,55 @@ test "a shutdown doesn't wait for an advance" with scenarios {
     expect checkpoint().at - since.at < 1000
   })
 }
+
+// ## The debrief
+
+test "the help lists the clock's commands and the debrief" with scenarios {
+  with_calm_dam(() => {
+    expect type_line("help").contains("pause\nresume\nspeed N\nadvance SECONDS\ndebrief\n")
+  })
+}
+
+// Returns a reply's lines before its `ok`, however long it takes.
+fn answer_to(command: Str) -> List<Text> {
+  reply = write_bytes("instructor", "{command}\n", 1m).bytes().utf8_lossy()
+  (reply.strip_suffix("ok\n") else panic("that was refused")).lines().map(line => "{line}")
+}
+
+const flood_debrief: List<Text> = [
+  "60.0 script inflow 400.0",
+  "120.0 script fault 2 jam",
+  "240.0 script inflow 900.0",
+  "420.0 script fault 1 sensor",
+  "420.0 alarm gate 1 sensor on",
+  "456.1 alarm lake high on",
+  "600.0 script fault 3 power",
+  "600.0 alarm gate 3 power on",
+  "780.0 script repair 3 power",
+  "780.0 alarm gate 3 power off",
+  "1200.0 script repair 2 jam",
+  "1336.8 alarm lake overtopping on",
+]
+
+test "the flood's debrief is the same with full queues, and when it's read again" with scenarios {
+  var flood = samples.held_flood()
+  flood.dnp3.event_queue_size = each(1000, 1)
+  with_exercise(flood, () => {
+    wait(2s)
+    expect answer_to("status").last() == "clock 0.0 s, paused, speed 1"
+    expect answer_to("advance 1500") == ["clock 1500.0 s, paused, speed 1"]
+    for _ in 0..2 { expect answer_to("debrief") == flood_debrief }
+  })
+}
+
+test "the debrief keeps the latest 10,000 lines, and counts the rest" with scenarios {
+  with_exercise(samples.still_lake(), () => {
+    for command in ["level 108", "advance 12.5", "level 106"] { _ = answer_to(command) }
+    for _ in 0..10 {
+      expect send("instructor", "inflow 0\n".repeat(1000)) == "ok\n".repeat(1000)
+    }
+
+    expect type_line("debrief")
+      == "dropped 4\n" + "12.5 instructor inflow 0.0\n".repeat(10_000) + "ok\n"
+  })
+}

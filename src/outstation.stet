@@ -3,6 +3,7 @@
 import shared_state { SharedState, Table, Visitor }
 import tasks
 import ./application { Request, Response }
+import ./debrief { Debrief, Source }
 import ./events { Change }
 import ./exercise_clock { Command, ExerciseClock, Mistake }
 import ./instruction { Instruction, Misfit }
@@ -24,6 +25,7 @@ pub type Outstation {
   pub readonly plant: Plant,
   pub readonly sessions: Table<Address, Session>,
   pub readonly clock: ExerciseClock = ExerciseClock(),
+  pub readonly debrief: Debrief,
   // The scenario's masters. A proof knows nothing of what `sessions.keys()` returns.
   masters: Frozen<Set<Address>>,
   watcher: Watcher,
@@ -47,12 +49,15 @@ pub fn Outstation.new(scenario: Scenario, time: Moment) -> Outstation {
   script = Frozen.of(scenario.script.sorted_by(cue => cue.at_seconds))
   dam = Plant(scenario)
   watcher = Watcher(scenario.dnp3.deadbands, points.read_all(dam))
-  var station = Outstation { plant: dam, sessions, masters, watcher, script }
+  var station = Outstation { plant: dam, sessions, debrief: Debrief(dam), masters, watcher, script }
   station.follow_script(time)
   station
 }
 
-fn Outstation.visit_tables(edit self, edit visitor: Visitor) { @sessions.visit(edit visitor) }
+fn Outstation.visit_tables(edit self, edit visitor: Visitor) {
+  @sessions.visit(edit visitor)
+  @debrief.visit_tables(edit visitor)
+}
 
 pub fn share(scenario: Scenario) -> SharedState<Outstation> {
   shared_state.new(Outstation(scenario, Clock.now()), Outstation.visit_tables)
@@ -116,7 +121,8 @@ fn Outstation.pass_time(edit self, time: Moment) {
   @record_changes(time)
 }
 
-pub fn Outstation.follow(edit self, action: Instruction, time: Moment) fails Misfit {
+pub fn Outstation.follow(edit self, action: Instruction, time: Moment, source: Source = :instructor)
+    fails Misfit {
   claim @plant.coasted_from(old @plant)
   claim if succeeds { @has_reported(old self, time, none) } else { identical(self, old self) }
   claim every i in 0..@plant.gates.size {
@@ -124,6 +130,7 @@ pub fn Outstation.follow(edit self, action: Instruction, time: Moment) fails Mis
   }
 
   @plant.follow(action)
+  @debrief.add(@clock.elapsed, :instruction(source, action))
   @record_changes(time)
 }
 
@@ -135,6 +142,7 @@ fn Outstation.record_changes(edit self, time: Moment) {
   changes = @watcher.scan(points.read_all(@plant), time)
   if changes.is_empty() { return }
 
+  @debrief.add_alarms(@clock.elapsed, changes.map(change => change.point))
   for master in @masters {
     invariant every other in @masters {
       if _rest.has(other) {
@@ -182,7 +190,7 @@ fn Outstation.follow_script(edit self, time: Moment) {
 
 fn Outstation.follow_cue(edit self, action: Action, time: Moment) {
   match action {
-    :instruct(given) => @follow(given, time)
+    :instruct(given) => @follow(given, time, :script)
     :pause => @set_clock(:pause)
     :speed(speed) => @set_clock(:speed(speed))
   }

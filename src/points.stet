@@ -63,6 +63,21 @@ fn gate_contacts(of: Gate) -> List<Reading> {
   ]
 }
 
+// What the debrief calls the alarm that has this binary input.
+pub fn alarm_name(index: u16) -> Text {
+  if index == 0 { return "lake high" }
+  if index == 1 { return "lake overtopping" }
+  name = match (index - 2) % 8 {
+    4 => "stalled"
+    5 => "power"
+    6 => "local"
+    7 => "sensor"
+    else => panic("that contact isn't an alarm")
+  }
+
+  "gate {(index - 2) / 8 + 1} {name}"
+}
+
 fn lake_gauges(plant: Plant) -> List<Reading> {
   level = Reading { role: :level, value: rounded(plant.level * 1000.0) }
   [level, flow(plant.inflow), flow(plant.outflow())]

@@ -1,0 +1,67 @@
+// The record of an exercise: who did what, and which alarms that raised.
+import shared_state { Table, Visitor }
+import ./exercise_clock { in_seconds }
+import ./instruction { Instruction }
+import ./plant { Plant }
+import ./points { Point }
+
+const max_lines = 10_000
+
+pub type Source = script | instructor
+
+// An alarm's index is that of its binary input.
+pub type Entry = instruction(Source, Instruction) | alarm(index: u16, is_on: Bool)
+
+pub data Line { at: Duration, entry: Entry }
+
+// Lines are numbered from 0, and `count` includes those that have been dropped.
+pub type Debrief { lines: Table<Int, Line> = Table(), count: Size = 0 }
+
+pub fn Debrief.new(dam: Plant) -> Debrief {
+  var debrief = Debrief {}
+  debrief.add_alarms(0s, points.read_all(dam).filter(point => point.value != 0))
+  debrief
+}
+
+pub fn Debrief.visit_tables(edit self, edit visitor: Visitor) { @lines.visit(edit visitor) }
+
+pub fn Debrief.add(edit self, at: Duration, entry: Entry) {
+  @lines.put(@count, Line { at, entry })
+  if @count >= max_lines { @lines.remove(@count - max_lines) }
+  @count += 1
+}
+
+// Adds a line for each of these points that's an alarm.
+pub fn Debrief.add_alarms(edit self, at: Duration, changed: [Point]) {
+  for point in changed {
+    if point.role is :alarm { @add(at, :alarm(point.index, point.value != 0)) }
+  }
+}
+
+// ## The text
+
+pub fn Debrief.report(self) -> Text {
+  dropped = max(@count - max_lines, 0)
+  var text = ""
+  if dropped > 0 { text.add("dropped {dropped}\n") }
+  for number in dropped..@count {
+    line = @lines.at(number)
+    text.add("{in_seconds(line.at)} {describe(line.entry)}\n")
+  }
+
+  text
+}
+
+table describe(entry: Entry) -> Text {
+  :instruction(source, :inflow(flow)) => "{source.name} inflow {fixed(flow, 1)}"
+  :instruction(source, :level(level)) => "{source.name} level {fixed(level, 3)}"
+  :instruction(source, given)         => "{source.name} {given}"
+  :alarm(index, true)                 => "alarm {points.alarm_name(index)} on"
+  :alarm(index, false)                => "alarm {points.alarm_name(index)} off"
+}
+
+// Zero has no sign.
+fn fixed(value: F64, places: Int) -> Text {
+  text = value.to_fixed(places)
+  if text.to_float() == 0.0 { text.trim_prefix("-") } else { text }
+}
