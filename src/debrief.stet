@@ -1,9 +1,11 @@
 // The record of an exercise: who did what, and which alarms that raised.
 import shared_state { Table, Visitor }
 import ./exercise_clock { in_seconds }
+import ./gate
 import ./instruction { Instruction }
 import ./plant { Plant }
 import ./points { Point }
+import ./rating { Meters }
 
 const max_lines = 10_000
 
@@ -15,10 +17,17 @@ pub type Entry = instruction(Source, Instruction) | alarm(index: u16, is_on: Boo
 pub data Line { at: Duration, entry: Entry }
 
 // Lines are numbered from 0, and `count` includes those that have been dropped.
-pub type Debrief { lines: Table<Int, Line> = Table(), count: Size = 0 }
+pub type Debrief {
+  lines: Table<Int, Line> = Table(),
+  count: Size = 0,
+  peak: Meters,
+  peak_at: Duration = 0s,
+  high_for: Duration = 0s,
+  overtopping_for: Duration = 0s,
+}
 
 pub fn Debrief.new(dam: Plant) -> Debrief {
-  var debrief = Debrief {}
+  var debrief = Debrief { peak: dam.level }
   debrief.add_alarms(0s, points.read_all(dam).filter(point => point.value != 0))
   debrief
 }
@@ -38,6 +47,19 @@ pub fn Debrief.add_alarms(edit self, at: Duration, changed: [Point]) {
   }
 }
 
+// Call this as a step begins, since an alarm only changes when the step ends.
+pub fn Debrief.count_step(edit self, dam: Plant) {
+  if dam.is_lake_high() { @high_for += gate.step_time }
+  if dam.is_overtopping() { @overtopping_for += gate.step_time }
+}
+
+pub fn Debrief.note_level(edit self, at: Duration, level: Meters) {
+  if level > @peak {
+    @peak = level
+    @peak_at = at
+  }
+}
+
 // ## The text
 
 pub fn Debrief.report(self) -> Text {
@@ -49,7 +71,8 @@ pub fn Debrief.report(self) -> Text {
     text.add("{in_seconds(line.at)} {describe(line.entry)}\n")
   }
 
-  text
+  text.add("peak {fixed(@peak, 3)} m at {in_seconds(@peak_at)} s, ")
+  text + "high {in_seconds(@high_for)} s, overtopping {in_seconds(@overtopping_for)} s\n"
 }
 
 table describe(entry: Entry) -> Text {

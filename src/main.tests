@@ -791,6 +791,7 @@ const flood_debrief: List<Text> = [
   "780.0 alarm gate 3 power off",
   "1200.0 script repair 2 jam",
   "1336.8 alarm lake overtopping on",
+  "peak 110.000 m at 1336.8 s, high 1043.9 s, overtopping 163.2 s",
 ]
 
 test "the flood's debrief is the same with full queues, and when it's read again" with scenarios {
@@ -811,7 +812,8 @@ test "the debrief keeps the latest 10,000 lines, and counts the rest" with scena
       expect send("instructor", "inflow 0\n".repeat(1000)) == "ok\n".repeat(1000)
     }
 
+    summary = "peak 108.000 m at 0.0 s, high 12.5 s, overtopping 0.0 s"
     expect type_line("debrief")
-      == "dropped 4\n" + "12.5 instructor inflow 0.0\n".repeat(10_000) + "ok\n"
+      == "dropped 4\n" + "12.5 instructor inflow 0.0\n".repeat(10_000) + "{summary}\nok\n"
   })
 }

@@ -116,6 +116,7 @@ pub fn Outstation.set_clock(edit self, command: Command) fails Mistake { @clock.
 fn Outstation.pass_time(edit self, time: Moment) {
   claim @has_reported(old self, time, none)
 
+  @debrief.count_step(@plant)
   @plant.step()
   @clock.step()
   @record_changes(time)
@@ -139,6 +140,7 @@ fn Outstation.record_changes(edit self, time: Moment) {
   claim points.read_all(@plant) returns _
   claim @has_reported(old self, time, none) and identical(@plant, old @plant)
 
+  @debrief.note_level(@clock.elapsed, @plant.level)
   changes = @watcher.scan(points.read_all(@plant), time)
   if changes.is_empty() { return }
 
