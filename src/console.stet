@@ -6,7 +6,7 @@ import server/auth_throttle
 import server/config
 import server/listener
 import ./exercise_clock { Command, Mistake }
-import ./gate { Gate }
+import ./gate { Gate, percent }
 import ./instruction { Instruction }
 import ./link { Address }
 import ./outstation { Outstation, Shared }
@@ -140,8 +140,6 @@ fn gate_line(number: Int, of: Gate, flow: F64) -> Text {
 
   "gate {number}: {parts.join(", ")}\n"
 }
-
-fn percent(opening: gate.Opening) -> Text { "{opening / 10}.{opening % 10}%" }
 
 fn master_line(master: Address, of: Session) -> Text {
   overflow = if of.queue.has_overflowed() { ", overflowed" } else { "" }

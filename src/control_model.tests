@@ -1,5 +1,6 @@
 // Compares every kind of control, for any gates and among faults, with a plain model that was
-// written from README.md and NOTES.md. It shares no helper with the code.
+// written from README.md and NOTES.md. It shares no helper with the code, and keeps its own
+// debrief.
 import ./gate { Fault }
 import ./rig { Rig, Who }
 
@@ -85,12 +86,59 @@ data World {
   rig: Rig,
   hoists: List<Hoist> = [Hoist { speed: 10 }, Hoist { speed: 1 }],
   operators: List<Operator> = [Operator {}, Operator {}],
+  debrief: List<Text> = [],
+  alarms_on: Set<Text> = Set(),
 }
 
-table Verb       | code: u8 {
-  select         | 3
-  operate        | 4
-  direct_operate | 5
+table Verb       | code: u8 | word: Str {
+  select         | 3        | "select"
+  operate        | 4        | "operate"
+  direct_operate | 5        | "direct"
+}
+
+table status_name(status: u8) -> Str {
+  0    => "SUCCESS"
+  1    => "TIMEOUT"
+  2    => "NO_SELECT"
+  4    => "NOT_SUPPORTED"
+  6    => "HARDWARE_ERROR"
+  7    => "LOCAL"
+  12   => "OUT_OF_RANGE"
+  else => panic("there's no such status")
+}
+
+fn Command.wording(self) -> Text {
+  order = match @form {
+    :set_16(:too_far) | :set_32(:too_far) => return "invalid"
+    :set_16(:near) | :set_32(:near) => "to 1.5%"
+    :set_16(:open) | :set_32(:open) | :press(:open) => "to 100.0%"
+    :set_16(:closed) | :set_32(:closed) | :press(:close) => "to 0.0%"
+    :press(:stop) => "stop"
+  }
+
+  if @number is :missing { "invalid" } else { "gate {Int(@number) + 1} {order}" }
+}
+
+fn World.note(edit self, what: Str) { @debrief.push("{@rig.elapsed.seconds()}.0 {what}") }
+
+fn World.note_alarms(edit self) {
+  for index, hoist in copy @hoists {
+    faults = [Fault.power, :local, :sensor].map(it => (it.name, hoist.faults.has(it)))
+    for (kind, is_on) in [("stalled", hoist.has_stalled)] + faults {
+      alarm = "alarm gate {index + 1} {kind}"
+      if is_on and @alarms_on.add(alarm) { @note("{alarm} on") }
+      if not is_on and @alarms_on.swap_remove(alarm) { @note("{alarm} off") }
+    }
+  }
+}
+
+// Puts a command's status in the debrief, and returns it.
+fn World.answer(edit self, who: Who, verb: Verb, command: Command, status: u8) -> u8 {
+  if verb is not :select or status != 0 {
+    @note("master {Int(who) + 1} {verb.word} {command.wording()} {status_name(status)}")
+  }
+
+  status
 }
 
 fn World.status(self, command: Command) -> u8 {
@@ -122,7 +170,7 @@ fn World.decide(edit self, who: Who, message: Message) -> List<u8> {
       and choice.commands == commands
       and (choice.sequence + 1) % 16 == sequence {
     is_late = @rig.elapsed >= choice.expires
-    return encode(commands, it => if is_late { 1 } else { @obey(it) })
+    return encode(commands, it => @answer(who, verb, it, if is_late { 1 } else { @obey(it) }))
   }
 
   // Only the operate that matches it leaves a select to be sent again.
@@ -133,16 +181,17 @@ fn World.decide(edit self, who: Who, message: Message) -> List<u8> {
         @operators[Int(who)].choice = Choice { commands, sequence, expires: @rig.elapsed + 2s }
       }
 
-      encode(commands, it => @status(it))
+      encode(commands, it => @answer(who, verb, it, @status(it)))
     }
-    :operate => encode(commands, _ => 2)
-    :direct_operate => encode(commands, _ => 4)
+    :operate => encode(commands, it => @answer(who, verb, it, 2))
+    :direct_operate => encode(commands, it => @answer(who, verb, it, 4))
   }
 }
 
 fn World.send(edit self, who: Who, message: Message) {
   if not @operators[Int(who)].first_echoes.any(it => it.0 == message) {
     decided = @decide(who, message)
+    @note_alarms()
     @operators[Int(who)].first_echoes.push((message, decided))
   }
 
@@ -177,6 +226,8 @@ fn World.wait_a_second(edit self) {
 }
 
 fn World.toggle(edit self, index: Size, fault: Fault) {
+  verb = if @hoists[index].faults.has(fault) { "repair" } else { "fault" }
+  @note("instructor {verb} {index + 1} {fault.name}")
   edit hoist = @hoists[index]
   if hoist.faults.add(fault) {
     @rig.station.follow(:fault(index + 1, fault), Moment.epoch())
@@ -187,6 +238,8 @@ fn World.toggle(edit self, index: Size, fault: Fault) {
     hoist.faults.swap_remove(fault)
     if fault is :jam { hoist.has_stalled = false }
   }
+
+  @note_alarms()
 }
 
 // ## The test
@@ -261,6 +314,8 @@ fn World.act(edit self, who: Who, action: Action) {
   // A gate counts 600 units to a hundredth of a percent.
   expect @rig.station.plant.gates.map(it => (Int(it.position), Int(it.target), it.has_stalled))
     == @hoists.map(it => (it.position * 600, it.target * 600, it.has_stalled))
+  lines = @rig.station.debrief.report().lines().map(line => "{line}")
+  expect lines[..lines.size - 1] == @debrief
 }
 
 test "every status and every gate agrees with the model" (steps: List<(Who, Action)>) {

@@ -23,6 +23,11 @@ const pressing_codes: [u8] = [0x01, 0x03, 0x41]
 
 pub data Located { control: Control, status_at: Size }
 
+// The status that this control was given in its request's echo.
+pub fn Located.status_in(self, echoed: [u8]) -> Status {
+  Status.all.first_where(it => it.code == echoed[@status_at]) else panic("that isn't an echo")
+}
+
 // Answers a request with its own objects, and the status that `decide` gives each control. If any
 // of the request can't be parsed, `decide` isn't called at all.
 pub fn echo(request: [u8], gate_count: Size, decide: fn(Control) -> Status) -> Objects

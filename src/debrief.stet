@@ -1,8 +1,11 @@
 // The record of an exercise: who did what, and which alarms that raised.
 import shared_state { Table, Visitor }
+import ./application { Function, Reply, Request }
+import ./controls { Control, Status }
 import ./exercise_clock { in_seconds }
 import ./gate
 import ./instruction { Instruction }
+import ./link { Address }
 import ./plant { Plant }
 import ./points { Point }
 import ./rating { Meters }
@@ -11,8 +14,12 @@ const max_lines = 10_000
 
 pub type Source = script | instructor
 
-// An alarm's index is that of its binary input.
-pub type Entry = instruction(Source, Instruction) | alarm(index: u16, is_on: Bool)
+pub type Verb = select | operate | direct
+
+pub type Entry =
+  | instruction(Source, Instruction)
+  | control(master: Address, verb: Verb, control: Control, status: Status)
+  | alarm(index: u16, is_on: Bool)  // by its binary input
 
 pub data Line { at: Duration, entry: Entry }
 
@@ -47,6 +54,31 @@ pub fn Debrief.add_alarms(edit self, at: Duration, changed: [Point]) {
   }
 }
 
+table verb_for(function: Function) -> Verb? {
+  :select         => :select
+  :operate        => :operate
+  :direct_operate => :direct
+  else            => none
+}
+
+// Adds a request's controls, if it has any, each with the status that its master was sent.
+pub fn Debrief.add_controls(
+  edit self,
+  at: Duration,
+  master: Address,
+  request: Request,
+  reply: Reply,
+  gate_count: Size,
+) {
+  verb = verb_for(request.function) else return
+  found = controls.parse(request.objects, gate_count) catch _ { return }
+  for located in found {
+    status = located.status_in(reply.objects)
+    if verb is :select and status is :success { continue }
+    @add(at, :control(master, verb, located.control, status))
+  }
+}
+
 // Call this as a step begins, since an alarm only changes when the step ends.
 pub fn Debrief.count_step(edit self, dam: Plant) {
   if dam.is_lake_high() { @high_for += gate.step_time }
@@ -75,12 +107,22 @@ pub fn Debrief.report(self) -> Text {
   text + "high {in_seconds(@high_for)} s, overtopping {in_seconds(@overtopping_for)} s\n"
 }
 
-table describe(entry: Entry) -> Text {
-  :instruction(source, :inflow(flow)) => "{source.name} inflow {fixed(flow, 1)}"
-  :instruction(source, :level(level)) => "{source.name} level {fixed(level, 3)}"
-  :instruction(source, given)         => "{source.name} {given}"
-  :alarm(index, true)                 => "alarm {points.alarm_name(index)} on"
-  :alarm(index, false)                => "alarm {points.alarm_name(index)} off"
+fn describe(entry: Entry) -> Text {
+  match entry {
+    :instruction(source, :inflow(flow)) => "{source.name} inflow {fixed(flow, 1)}"
+    :instruction(source, :level(level)) => "{source.name} level {fixed(level, 3)}"
+    :instruction(source, given) => "{source.name} {given}"
+    :control(master, verb, control, status) =>
+      "master {master} {verb.name} {describe_control(control)} {status.name.upper_ascii()}"
+    :alarm(index, true) => "alarm {points.alarm_name(index)} on"
+    :alarm(index, false) => "alarm {points.alarm_name(index)} off"
+  }
+}
+
+table describe_control(control: Control) -> Text {
+  :order(index, :move_to(opening)) => "gate {index + 1} to {gate.percent(opening)}"
+  :order(index, :stop)             => "gate {index + 1} stop"
+  :refused(_)                      => "invalid"
 }
 
 // Zero has no sign.

@@ -14,6 +14,8 @@ pub type Opening = Int where 0 <= it <= 1000  // in tenths of a percent
 pub type PercentPerMinute = Decimal(2)
 pub type Speed = PercentPerMinute where it > 0, "must be more than 0"
 
+pub fn percent(opening: Opening) -> Text { "{opening / 10}.{opening % 10}%" }
+
 pub type Order = move_to(Opening) | stop
 
 pub type Fault =

@@ -817,3 +817,86 @@ test "the debrief keeps the latest 10,000 lines, and counts the rest" with scena
       == "dropped 4\n" + "12.5 instructor inflow 0.0\n".repeat(10_000) + "{summary}\nok\n"
   })
 }
+
+const still_summary = "peak 106.000 m at 0.0 s, high 0.0 s, overtopping 0.0 s"
+
+// Presses the binary output with this index. It lacks its status.
+fn button(index: Int) -> Text { "0c 01 17 01 0{index} 01 01 00 00 00 00 00 00 00 00" }
+
+test "a gate that's ordered in a pause travels when time does, and a resent order has no line"
+    with scenarios {
+  with_exercise(samples.still_lake(), () => {
+    third = Master { connection: "c", address: 3 }
+    read_gate_2 = "c1 01 1e 04 00 05 05"
+    expect status_of("c3 03", half_open) == "00" and status_of("c4 04", half_open) == "00"
+    wait(1s)
+    expect third.ask("c0 01 01 02 00 0a 0a").ends_with("0a 00 81")
+    expect hex.bytes(third.ask(read_gate_2)).le16(11) == 0
+    _ = answer_to("advance 30")
+    expect hex.bytes(third.ask(read_gate_2)).le16(11) == 150
+
+    for header in ["c0 03", "c1 04"] { expect status_of(header, stop, second_master()) == "00" }
+    expect status_of("c3 03", half_open) == "00" and status_of("c4 04", half_open) == "00"
+    _ = answer_to("advance 30")
+    expect hex.bytes(third.ask(read_gate_2)).le16(11) == 150
+    expect answer_to("debrief") == [
+      "0.0 master 1 operate gate 2 to 50.0% SUCCESS",
+      "30.0 master 2 operate gate 2 stop SUCCESS",
+      still_summary,
+    ]
+  })
+}
+
+test "a selection expires in real time, whatever the exercise's clock does" with scenarios {
+  var exercise = samples.still_lake()
+  exercise.dnp3.select_timeout_seconds = 2
+  with_exercise(exercise, () => {
+    expect status_of("c0 03", button(0)) == "00"
+    _ = answer_to("advance 10")
+    expect status_of("c1 04", button(0)) == "00" and status_of("c2 03", button(1)) == "00"
+    wait(3s)
+    expect status_of("c3 04", button(1)) == "01"
+    expect answer_to("debrief") == [
+      "10.0 master 1 operate gate 1 to 100.0% SUCCESS",
+      "10.0 master 1 operate gate 1 to 0.0% TIMEOUT",
+      still_summary,
+    ]
+  })
+}
+
+test "refused controls are in the debrief, but not a refused instruction or a cut request"
+    with scenarios {
+  with_exercise(samples.still_lake(), () => {
+    expect type_line("fault 2 local\nfault 9 jam") == "ok\nerror: there's no such gate\n"
+    _ = Master {}.ask("c0 03 29 02 17 03 00 64 00 00 01 c8 00 00 02 e9 03 00")
+    for header in ["c0 04", "c1 05", "c2 06"] {
+      _ = second_master().ask("{header} 29 02 17 01 00 84 03 00")
+      _ = second_master().ask("{header} 29 02 17 02 00 84 03 00 01")
+    }
+
+    expect answer_to("debrief") == [
+      "0.0 instructor fault 2 local",
+      "0.0 alarm gate 2 local on",
+      "0.0 master 1 select gate 2 to 20.0% LOCAL",
+      "0.0 master 1 select invalid OUT_OF_RANGE",
+      "0.0 master 2 operate gate 1 to 90.0% NO_SELECT",
+      "0.0 master 2 direct gate 1 to 90.0% NOT_SUPPORTED",
+      still_summary,
+    ]
+  })
+}
+
+test "a script's pause ends an advance, and the entries beside it still run" with scenarios {
+  with_exercise(still_lake_with_a_break(), () => {
+    expect status_of("c0 03", button(3)) == "00" and status_of("c1 04", button(3)) == "00"
+    expect answer_to("advance 500") == ["clock 20.0 s, paused, speed 5"]
+    expect status_line("gate 2:").starts_with("gate 2: 10.0% open")
+    expect answer_to("debrief") == [
+      "0.0 master 1 operate gate 2 to 100.0% SUCCESS",
+      "20.0 script fault 2 jam",
+      "20.0 alarm gate 2 stalled on",
+      still_summary,
+    ]
+    expect answer_to("advance 0.1") == ["clock 20.1 s, paused, speed 5"]
+  })
+}

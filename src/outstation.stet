@@ -259,7 +259,12 @@ pub fn Outstation.handle(
   }
 
   gates = copy @plant.gates
+  is_resent = @sessions.at(master).is_resent_command(connection, request)
   response = @sessions.at_to_edit(master).take_turn(connection, request, edit @plant, now)
+  if not is_resent and response is some(sent) {
+    @debrief.add_controls(@clock.elapsed, master, request, sent.reply, gates.size)
+  }
+
   if @plant.gates == gates { return response }
 
   // The rules hold of the turn so far, and recording its changes doesn't break them.

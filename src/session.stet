@@ -283,6 +283,12 @@ fn Session.reply_to_repeat(self, request: Request) -> Reply? {
   last.reply
 }
 
+// Whether `take_turn` would treat a request with controls as a retransmission.
+pub fn Session.is_resent_command(self, connection: ConnectionId, request: Request) -> Bool {
+  if request.function is :select and @connection != connection { return false }
+  request.function is :select | :operate | :direct_operate and @reply_to_repeat(request) is not none
+}
+
 fn Session.carry_out(
   edit self,
   request: Request,
