@@ -6,12 +6,15 @@ import server/scenarios {
   checkpoint, close, connect_to, main_host, move_clock, run_command, send_sigterm, wait,
   write_bytes,
 }
-import ./exercise_clock { Seconds }
+import ./exercise_clock { Seconds, Speed }
+import ./gate { Fault, Opening }
 import ./hex
+import ./instruction { Instruction }
 import ./link { Frame }
 import ./master { Master }
+import ./rig { Rig }
 import ./samples
-import ./scenario { Action, Cue }
+import ./scenario { Action, Cue, Tenths }
 
 fn with_server(script: Str = "", scene: fn()) {
   file = samples.scenario_json("\"dnp3\": \{ \"masters\": [1, 2] }, \"script\": [{script}]")
@@ -898,5 +901,140 @@ test "a script's pause ends an advance, and the entries beside it still run" wit
       still_summary,
     ]
     expect answer_to("advance 0.1") == ["clock 20.1 s, paused, speed 5"]
+  })
+}
+
+// ## The same lesson at any pace
+
+// Collects all of master 1's events, and compares them with that station's, apart from their times.
+fn expect_events_of(station: Outstation) {
+  var seen = List<Text>()
+  loop {
+    batch = poll_for(all_classes, 0)
+    if batch.is_empty() { break }
+    seen.push(batch)
+    _ = Master {}.ask("c0 00")
+  }
+
+  expected = station.sessions.at(1).queue.events().map(event => {
+    point = event.change.point
+    "{point.kind.name.trim_suffix("_input")} {point.index} = {point.value}"
+  })
+
+  expect seen.join(", ") == expected.join(", ")
+}
+
+test "the flood at speed 100 has the same debrief and events as when it's advanced" with scenarios {
+  var flood = samples.held_flood(), unpaced = Outstation(samples.flood(), Moment.epoch())
+  flood.script.push(Cue { at_seconds: 1500, action: :pause })
+  for _ in 0..15_000 { unpaced.step(Moment.epoch()) }
+
+  is_advanced = each(false, true)
+  with_exercise(flood, () => {
+    instruct(["speed 100"])
+    wait(2s)
+    expect clock_line() == "clock 0.0 s, paused, speed 100"
+    if is_advanced {
+      _ = answer_to("advance 1500")
+    } else {
+      instruct(["resume"])
+      wait(14.8s)
+      expect clock_line().ends_with("running, speed 100")
+    }
+
+    for _ in 0..2 {
+      wait(100ms)
+      expect clock_line() == "clock 1500.0 s, paused, speed 100"
+    }
+
+    expect answer_to("debrief") == flood_debrief
+    expect_events_of(unpaced)
+  })
+}
+
+type Gap = Int where 1 <= it <= 12  // in steps
+type Way = at_once | by_steps | at_speed(Speed)
+type Deed = order(Opening) | fault(Fault) | repair(Fault) | flood | lower_lake
+type Lesson = List<(Deed, Gap, Way)> where it.size <= 12
+
+// Does this to the server, and to a station whose clock is never touched.
+fn do_to_both(edit unpaced: Rig, deed: Deed) {
+  given: Instruction = match deed {
+    :order(opening) => {
+      control = "29 02 17 01 01 {hex.text(u16(opening).le_bytes())} 00"
+      for function in ["03", "04"] {
+        request = unpaced.new_request(:first, "{function} {control}")
+        expect Master {}.ask(hex.text(request)) == hex.text(unpaced.send(:first, request))
+      }
+
+      return
+    }
+    :fault(kind) => :fault(2, kind)
+    :repair(kind) => :repair(2, kind)
+    :flood => :inflow(1_000_000.0)
+    :lower_lake => :level(106.5)
+  }
+
+  instruct(["{given}"])
+  unpaced.station.follow(given, Moment.epoch())
+}
+
+fn pass_steps(gap: Gap, way: Way) {
+  match way {
+    :at_once => _ = answer_to("advance {Seconds.units(gap)}")
+    :by_steps => for _ in 0..gap { _ = answer_to("advance 0.1") }
+    :at_speed(speed) => {
+      instruct(["speed {speed}", "resume"])
+      wait(2s)
+    }
+  }
+}
+
+test "however a lesson is paced, it has the same dam, debrief and events" (lesson: Lesson)
+    with scenarios {
+  var exercise = samples.still_lake(), steps = 0
+  var unpaced = Rig { station: Outstation(Scenario { ..exercise, script: [] }, Moment.epoch()) }
+  unpaced.connections.push(unpaced.station.connect())
+  for (_, gap, way) in lesson {
+    steps += gap
+    if way is :at_speed(_) {
+      exercise.script.push(Cue { at_seconds: Tenths.units(steps), action: :pause })
+    }
+  }
+
+  with_exercise(exercise, () => {
+    for (deed, gap, way) in lesson {
+      do_to_both(edit unpaced, deed)
+      pass_steps(gap, way)
+      for _ in 0..gap { unpaced.station.step(Moment.epoch()) }
+    }
+
+    read_all = "c0 01 3c 01 06"
+    expect Master {}.ask(read_all) == hex.text(unpaced.send(:first, hex.bytes(read_all)))
+    expect type_line("debrief") == unpaced.station.debrief.report() + "ok\n"
+    expect_events_of(unpaced.station)
+  })
+}
+
+test "when two masters and an instructor act at once, each order has one line" with scenarios {
+  with_exercise(samples.still_lake(), () => {
+    masters = [Master {}, second_master()]
+    _ = simulate(
+      only: [],
+      () => tasks.all(
+        () => for _ in 0..3 { _ = answer_to("advance 1") },
+        () => tasks.map(
+          masters,
+          master => for header in ["c3 03", "c4 04", "c4 04"] {
+            expect status_of(header, half_open, master) == "00"
+          },
+        ),
+      ),
+    )
+
+    [first, second, _] = answer_to("debrief") else panic("there should be two lines and a summary")
+    expect [first[4..], second[4..]].sorted()
+      == ["master 1 operate gate 2 to 50.0% SUCCESS", "master 2 operate gate 2 to 50.0% SUCCESS"]
+    expect clock_line() == "clock 3.0 s, paused, speed 1"
   })
 }
