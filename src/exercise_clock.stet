@@ -47,10 +47,24 @@ pub type ExerciseClock {
   last_advance_end: Duration = 0s,
   resumes: Size = 0,
 }
+  // However an advance ends, it's counted, so its console isn't left waiting.
+  claim every method {
+    has_ended = old @mode is :advancing(_) and @mode != old @mode
+    @advances_ended == old @advances_ended + if has_ended { 1 } else { 0 }
+  }
 
 pub fn ExerciseClock.new() -> ExerciseClock { ExerciseClock {} }
 
 pub fn ExerciseClock.obey(edit self, command: Command) fails Mistake {
+  claim fails == match command {
+    :pause | :speed(_) => false
+    :resume => old @mode is :advancing(_)
+    :advance(_) => old @mode is not :paused
+  }
+
+  claim if command is :pause { @mode is :paused }
+  claim if command is :speed(_) { @mode == old @mode }
+
   match (command, @mode) {
     (:pause, _) => @pause()
     (:speed(speed), _) => @speed = speed

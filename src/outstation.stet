@@ -36,6 +36,8 @@ pub type Outstation {
   claim every method { identical(@masters, old @masters) }
   // Nothing but a master's request sets a gate moving, whatever methods are added later.
   claim every method except [handle] { @plant.coasted_from(old @plant) }
+  // Time only passes by whole steps, so no pace can skip any of it.
+  claim every method except [step, pass_time] { @clock.elapsed == old @clock.elapsed }
 
 pub fn Outstation.new(scenario: Scenario, time: Moment) -> Outstation {
   claim every master in scenario.dnp3.masters {
@@ -111,7 +113,14 @@ pub fn Outstation.step(edit self, time: Moment) {
   @follow_script(time)
 }
 
-pub fn Outstation.set_clock(edit self, command: Command) fails Mistake { @clock.obey(command) }
+pub fn Outstation.set_clock(edit self, command: Command) fails Mistake {
+  // Pacing touches no gate, selection, event or line of the debrief, and passes no time by itself.
+  claim identical(self, Outstation { ..old self, clock: @clock })
+  claim @clock.elapsed == old @clock.elapsed
+  claim if fails { identical(self, old self) }
+
+  @clock.obey(command)
+}
 
 fn Outstation.pass_time(edit self, time: Moment) {
   claim @has_reported(old self, time, none)
