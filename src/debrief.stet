@@ -31,6 +31,46 @@ pub type Debrief {
   peak_at: Duration = 0s,
   high_for: Duration = 0s,
   overtopping_for: Duration = 0s,
+  history: ProofOnly<List<Line>> = proof_only([]),  // every line that there has been
+}
+  // The latest 10,000 lines are kept as they were written.
+  claim @count == @history.size
+  claim every number in max(@count - 10_000, 0)..@count {
+    @lines.get(number) is some(line) and identical(line, @history[number])
+  }
+
+pub spec fn Debrief.continues(self, before: Debrief) -> Bool {
+  before.count <= @count
+    and every number in 0..before.count { identical(@history[number], before.history[number]) }
+}
+
+// Whether lines have only been added, and none of them is a control's.
+pub spec fn Debrief.has_added_no_control(self, before: Debrief) -> Bool {
+  @continues(before)
+    and every number in before.count..@count { @history[number].entry is not :control(_, _, _, _) }
+}
+
+// Whether the new lines begin with one for each of this operate's controls, and have no others.
+pub spec fn Debrief.has_added_operate(
+  self,
+  at: Duration,
+  master: Address,
+  listed: [Control],
+  before: Debrief,
+) -> Bool {
+  @continues(before)
+    and before.count + listed.size <= @count
+    and every number in before.count..@count {
+      line = @history[number]
+      if listed.get(number - before.count) is some(control) {
+        line.at == at
+          and line.entry is :control(who, :operate, what, _)
+          and who == master
+          and what == control
+      } else {
+        line.entry is not :control(_, _, _, _)
+      }
+    }
 }
 
 pub fn Debrief.new(dam: Plant) -> Debrief {
@@ -42,6 +82,9 @@ pub fn Debrief.new(dam: Plant) -> Debrief {
 pub fn Debrief.visit_tables(edit self, edit visitor: Visitor) { @lines.visit(edit visitor) }
 
 pub fn Debrief.add(edit self, at: Duration, entry: Entry) {
+  claim identical(@history, old @history + [Line { at, entry }])
+
+  @history = proof_only(@history + [Line { at, entry }])
   @lines.put(@count, Line { at, entry })
   if @count >= max_lines { @lines.remove(@count - max_lines) }
   @count += 1
@@ -49,6 +92,8 @@ pub fn Debrief.add(edit self, at: Duration, entry: Entry) {
 
 // Adds a line for each of these points that's an alarm.
 pub fn Debrief.add_alarms(edit self, at: Duration, changed: [Point]) {
+  claim @has_added_no_control(old self)
+
   for point in changed {
     if point.role is :alarm { @add(at, :alarm(point.index, point.value != 0)) }
   }
@@ -70,9 +115,18 @@ pub fn Debrief.add_controls(
   reply: Reply,
   gate_count: Size,
 ) {
+  spec listed = controls.listed_in(request.objects, gate_count)
+  claim @continues(old self)
+  claim if request.function is :operate { @has_added_operate(at, master, listed, old self) }
+
   verb = verb_for(request.function) else return
   found = controls.parse(request.objects, gate_count) catch _ { return }
-  for located in found {
+  for done, located in found {
+    invariant @continues(old self)
+    invariant if verb is :operate {
+      @count == old @count + done and @has_added_operate(at, master, listed[..done], old self)
+    }
+
     status = located.status_in(reply.objects)
     if verb is :select and status is :success { continue }
     @add(at, :control(master, verb, located.control, status))

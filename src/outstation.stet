@@ -14,6 +14,7 @@ import ./scenario { Action, Cue, Scenario }
 import ./session { ConnectionId, Session, Superseded }
 import ./turn { Turn }
 import ./watcher { Watcher }
+import ./controls
 
 pub shared port Shared = SharedState<Outstation>
 
@@ -36,6 +37,8 @@ pub type Outstation {
   claim every method { identical(@masters, old @masters) }
   // Nothing but a master's request sets a gate moving, whatever methods are added later.
   claim every method except [handle] { @plant.coasted_from(old @plant) }
+  // Nor does anything else put a control in the debrief, or change a line that's there.
+  claim every method except [handle] { @debrief.has_added_no_control(old @debrief) }
   // Time only passes by whole steps, so no pace can skip any of it.
   claim every method except [step, pass_time] { @clock.elapsed == old @clock.elapsed }
 
@@ -265,6 +268,17 @@ pub fn Outstation.handle(
     }
   } else {
     @has_reported(old self, time, master)
+  }
+
+  // An operate that's carried out has a line for each of its controls, and no more if it's resent.
+  claim @debrief.continues(old @debrief)
+  claim if before.connection == connection and before.has_selected(request, now) {
+    listed = controls.listed_in(request.objects, dam_before.gates.size)
+    @debrief.has_added_operate(@clock.elapsed, master, listed, old @debrief)
+  }
+
+  claim if request.function is :operate and before.kept_reply_to(request) is not none {
+    identical(@debrief, old @debrief)
   }
 
   gates = copy @plant.gates
