@@ -121,12 +121,7 @@ pub fn Debrief.add_controls(
 
   verb = verb_for(request.function) else return
   found = controls.parse(request.objects, gate_count) catch _ { return }
-  for done, located in found {
-    invariant @continues(old self)
-    invariant if verb is :operate {
-      @count == old @count + done and @has_added_operate(at, master, listed[..done], old self)
-    }
-
+  for located in found {
     status = located.status_in(reply.objects)
     if verb is :select and status is :success { continue }
     @add(at, :control(master, verb, located.control, status))

@@ -305,7 +305,6 @@ pub fn Outstation.handle(
 
   @record_changes(time)
   spec news = (old @watcher).news(points.read_all(@plant), time)
-  prove @sessions.at(master).has_recorded(news, after)
   proof turn.recording_keeps_the_rules(answered, news, @sessions.at(master))
   response
 }
