@@ -1,11 +1,11 @@
 # Notes
 
 ## Open questions
-- Should a direct operate that asks for no reply (function 6) be in the debrief? A line ends with its reply's status, and this has none, so for now it has no line. It never moves a gate.
-- Should a `pause` overtake other commands on the console that's waiting for its own `advance`? For now it ends the advance only if it's that console's next line. Behind another command it waits its turn, so that commands that are piped in keep their exercise times.
+- Should a longer `timeout` bring back a selection that has already expired? For now it doesn't: that selection is no longer waiting, and rule 1 says that it can't move a gate. Its operate gets TIMEOUT, and the trainee selects again.
+- Should a `timeout` overtake its own console's `advance`? For now it waits its turn there, like that console's other commands, so that commands that are piped in keep their exercise times. From any other console it takes effect during the advance.
 
 ## What must always hold
-1. A gate only starts to move when my operate request matches the selection that I've just made, before that expires. Nobody else's selection will do, and each selection works once.
+1. A gate only starts to move when my operate request matches the selection that I've just made, before that expires. Nobody else's selection will do, and each selection works once. One that has expired stays expired, whatever the timeout becomes.
 2. If my master sends a request again because the answer was late, nothing happens a second time. That goes for an operate alone or with its select, until my master sends another request, or sends the select on a new connection.
 3. An event stays in my queue, in order, until I confirm a response that carried it, even if I reconnect.
 4. If an event is lost because my queue had no room for it, I'm told, and I go on being told until I confirm that I heard.
@@ -14,12 +14,16 @@
 7. However many analog events pile up in my queue, they never cost me an alarm.
 8. The same orders and instructions at the same exercise times give the same dam, the same debrief and the same events apart from their times, however I pause, speed or advance.
 9. Every order that a gate took is in the debrief exactly once, under its master, or is counted as dropped.
+10. Changing the select timeout never starts or stops a gate, and adds or removes no event.
+11. Every master's new select gets the timeout that `status` shows.
 
 ## Other rules
 - A master is a link address that the scenario lists, and its selection is tied to its connection. A reconnect keeps its events and cancels its selection. Anyone who can reach the port can use any listed address.
 - A selection doesn't reserve its gate. If two masters operate the same gate, the later order stands.
 - A restart of the program begins a new exercise with empty queues, and tells each master so by the "device restart" indication.
 - A selection is cancelled by any other request from its master, including a poll or an operate that doesn't match, but not by a confirmation. A repeated select doesn't restart its timer. A matching operate that's late gets TIMEOUT, and any other gets NO_SELECT.
+- A `timeout` that's no longer than a selection has already waited expires it at once, so its matching operate gets TIMEOUT.
+- The limit of 3600 seconds is only the console's. A scenario's `select_timeout_seconds` may be longer, and `status` shows it in full.
 - A select with several controls selects nothing unless all are accepted. At the operate, each is carried out in order and gets its own status: LOCAL in local control, and HARDWARE_ERROR with no power.
 - A retransmission is a request that's the same as the master's latest, with the same sequence number. While its latest two on a connection, leaving aside confirmations and repeats, are an accepted select and the operate that matches it, either one is, however often and in whatever order they come, and whatever status the operate got. Each gets its first reply apart from the indications, and selects nothing, moves nothing and queues no event.
 - After a reconnect a select is new, but a repeated operate alone still gets its first reply. A repeated read gets the same fragment while that's waiting to be confirmed, and otherwise fresh values.
@@ -33,8 +37,9 @@
 - Frames that are damaged, or are from or for an unlisted address, get no reply. A frame that's cut short takes what follows as its missing bytes, so requests in up to the next 282 bytes are lost with it. A connection is closed if it doesn't begin with 05 64, or is silent for 10 minutes, or for 30 seconds within a frame. Noise or a damaged frame doesn't shorten the 10 minutes, unless it ends as a frame could begin.
 - The exercise begins when the program starts, and moves in steps of 100 ms of exercise time, at any speed. If the machine falls more than a real second behind, the exercise waits for it. Script entries with the same time go in the file's order. Each gives the events that it would at the console, however soon it's undone.
 - After a resume or a change of speed, the next step comes a whole step later, and nothing is caught up. A `resume` or a `speed` that changes nothing doesn't disturb the clock.
+- On the console that's advancing, a `pause` behind another command waits its turn.
 - An advance goes on if its console is closed, and `speed` doesn't end it. Its reply shows the clock paused where it ended, even if another console has resumed since.
 - A script's `pause` holds even if there's no console to resume from.
-- In the debrief, an invalid control has its reply's status like any other, so it's NO_SELECT in an operate. A jammed gate's order is a SUCCESS. An instruction that changes nothing still has a line.
+- In the debrief, an invalid control has its reply's status like any other, so it's NO_SELECT in an operate. A jammed gate's order is a SUCCESS. An instruction that changes nothing still has a line. A direct operate that asks for no reply (function 6) has none.
 - The peak goes by the true level, before it's rounded. It counts the starting level, and one that a `level` set, however briefly.
 - Levels are within 100,000 m of zero, and flows are at most 1,000,000 m³/s, so that every reading fits in 32 bits.
