@@ -128,6 +128,7 @@ fn status(station: Outstation) -> Text {
     text.add(master_line(master, station.sessions.at(master)))
   }
 
+  text.add("select timeout {station.select_timeout_seconds} s\n")
   text + "{station.clock.line()}\n"
 }
 

@@ -14,7 +14,7 @@ import ./link { Frame }
 import ./master { Master }
 import ./rig { Rig }
 import ./samples
-import ./scenario { Action, Cue, Tenths }
+import ./scenario { Action, Cue, Tenths, Timeout }
 
 fn with_server(script: Str = "", scene: fn()) {
   file = samples.scenario_json("\"dnp3\": \{ \"masters\": [1, 2] }, \"script\": [{script}]")
@@ -357,6 +357,7 @@ test "the status shows what the instructor and the trainee have done" with scena
       "gate 1: 5.0% open, 6.0 m3/s",
       "gate 2: 0.0% open, 0.0 m3/s, fault jam",
       "master 1: 22 events queued",
+      "select timeout 10.0 s",
       "clock 10.4 s, running, speed 1",
       "ok",
     ]
@@ -1036,5 +1037,22 @@ test "when two masters and an instructor act at once, each order has one line" w
     expect [first[4..], second[4..]].sorted()
       == ["master 1 operate gate 2 to 50.0% SUCCESS", "master 2 operate gate 2 to 50.0% SUCCESS"]
     expect clock_line() == "clock 3.0 s, paused, speed 1"
+  })
+}
+
+// ## The select timeout
+
+fn with_select_timeout(seconds: Timeout, scene: fn()) {
+  var exercise = samples.still_lake()
+  exercise.dnp3.select_timeout_seconds = seconds
+  with_exercise(exercise, scene)
+}
+
+test "the status has the scenario's timeout just before the clock, however long it is"
+    with scenarios {
+  shown = each("0.1", "10.0", "7200.5", "900000000000000000.0")
+  with_select_timeout(Tenths.read(shown) else panic("that isn't a time"), () => {
+    expect answer_to("status").last_items(2)
+      == ["select timeout {shown} s", "clock 0.0 s, paused, speed 1"]
   })
 }

@@ -10,7 +10,7 @@ import ./instruction { Instruction, Misfit }
 import ./link { Address }
 import ./plant { Plant }
 import ./points
-import ./scenario { Action, Cue, Scenario }
+import ./scenario { Action, Cue, Scenario, Timeout }
 import ./session { ConnectionId, Session, Superseded }
 import ./turn { Turn }
 import ./watcher { Watcher }
@@ -27,6 +27,7 @@ pub type Outstation {
   pub readonly sessions: Table<Address, Session>,
   pub readonly clock: ExerciseClock = ExerciseClock(),
   pub readonly debrief: Debrief,
+  pub readonly select_timeout_seconds: Timeout,
   // The scenario's masters. A proof knows nothing of what `sessions.keys()` returns.
   masters: Frozen<Set<Address>>,
   watcher: Watcher,
@@ -54,7 +55,16 @@ pub fn Outstation.new(scenario: Scenario, time: Moment) -> Outstation {
   script = Frozen.of(scenario.script.sorted_by(cue => cue.at_seconds))
   dam = Plant(scenario)
   watcher = Watcher(scenario.dnp3.deadbands, points.read_all(dam))
-  var station = Outstation { plant: dam, sessions, debrief: Debrief(dam), masters, watcher, script }
+  var station = Outstation {
+    plant: dam,
+    sessions,
+    debrief: Debrief(dam),
+    select_timeout_seconds: scenario.dnp3.select_timeout_seconds,
+    masters,
+    watcher,
+    script,
+  }
+
   station.follow_script(time)
   station
 }
@@ -124,6 +134,8 @@ pub fn Outstation.set_clock(edit self, command: Command) fails Mistake {
 
   @clock.obey(command)
 }
+
+fn Outstation.select_timeout(self) -> Duration { 100ms * @select_timeout_seconds.units }
 
 fn Outstation.pass_time(edit self, time: Moment) {
   claim @has_reported(old self, time, none)
@@ -247,6 +259,7 @@ pub fn Outstation.handle(
       connection,
       request,
       now,
+      timeout: 100ms * (old @select_timeout_seconds).units,
       response: result,
       before,
       after,
@@ -282,8 +295,9 @@ pub fn Outstation.handle(
   }
 
   gates = copy @plant.gates
+  timeout = @select_timeout()
   is_resent = @sessions.at(master).is_resent_command(connection, request)
-  response = @sessions.at_to_edit(master).take_turn(connection, request, edit @plant, now)
+  response = @sessions.at_to_edit(master).take_turn(connection, request, edit @plant, now, timeout)
   if not is_resent and response is some(sent) {
     @debrief.add_controls(@clock.elapsed, master, request, sent.reply, gates.size)
   }
@@ -296,6 +310,7 @@ pub fn Outstation.handle(
     connection,
     request,
     now,
+    timeout,
     response,
     before,
     after,

@@ -78,8 +78,6 @@ pub data Dnp3 {
     Set.of(masters).size == masters.size and not masters.has(outstation),
     "each station needs an address of its own"
 
-pub fn Dnp3.select_timeout(self) -> Duration { 100ms * @select_timeout_seconds.units }
-
 pub data Scenario is Json {
   lake: Lake,
   gates: List<GateSetup>,

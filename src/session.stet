@@ -16,11 +16,15 @@ const clear_restart: [u8] = [80, 1, 0x00, 7, 7, 0]
 // Connections are numbered in the order that they begin.
 pub type ConnectionId = distinct Int
 
-// A request and its reply. `selected_at` is set for a select whose controls were all accepted.
-data Exchange { request: Request, reply: Reply, selected_at: MonotonicTime? = none }
-  where selected_at is none or request.function is :select
+// A request and its reply. `timer` is set for a select whose controls were all accepted.
+data Exchange { request: Request, reply: Reply, timer: Timer? = none }
+  where timer is none or request.function is :select
 
-pub data Selection { request: Request, made_at: MonotonicTime }
+pub data Selection { request: Request, timer: Timer }
+
+pub data Timer { started_at: MonotonicTime, timeout: Duration }
+
+fn Timer.has_expired(self, now: MonotonicTime) -> Bool { now - @started_at >= @timeout }
 
 // A fragment of a read's response that the master has yet to confirm, and the parts that follow it.
 // Those are shared, since each change that has an event copies every session.
@@ -35,7 +39,6 @@ spec fn Transfer.is_true_to(self, queue: EventQueue) -> Bool {
 pub type Session {
   pub readonly queue: EventQueue,
   pub readonly connection: ConnectionId? = none,
-  select_timeout: Duration,
   has_restarted: Bool = true,
   last: Exchange? = none,
   // The select that `last` matched, which a master may send again along with that operate.
@@ -47,16 +50,12 @@ pub type Session {
     spent.request.function is :select and @last?.request.function == :operate
   }
   claim if @transfer is some(transfer) { transfer.is_true_to(@queue) }
-  claim every method {
-    @select_timeout == old @select_timeout and @queue.capacity == old @queue.capacity
-  }
+  claim every method { @queue.capacity == old @queue.capacity }
 
 // `last` is none while a request is being carried out.
 spec fn may_be_read(last: Exchange?) -> Bool { last is none or last?.request.function == :read }
 
-pub fn Session.new(dnp3: Dnp3) -> Session {
-  Session { queue: EventQueue(dnp3.event_queue_size), select_timeout: dnp3.select_timeout() }
-}
+pub fn Session.new(dnp3: Dnp3) -> Session { Session { queue: EventQueue(dnp3.event_queue_size) } }
 
 // Whether these changes have been added to the queue, and all else is as it was, such as the
 // selection and the fragment that's waiting to be confirmed.
@@ -100,7 +99,7 @@ fn Session.attach(edit self, connection: ConnectionId) -> Bool {
 // Only a master's latest request can be its selection, so any other request cancels that.
 pub fn Session.selection(self) -> Selection? {
   last = try @last
-  Selection { request: last.request, made_at: try last.selected_at }
+  Selection { request: last.request, timer: try last.timer }
 }
 
 // Whether this is an operate request that matches this master's selection, however late it is.
@@ -115,7 +114,7 @@ pub spec fn Session.is_matched_by(self, request: Request) -> Bool {
 pub spec fn Session.has_selected(self, request: Request, now: MonotonicTime) -> Bool {
   @is_matched_by(request)
     and @selection() is some(selection)
-    and now - selection.made_at < @select_timeout
+    and now - selection.timer.started_at < selection.timer.timeout
 }
 
 // The first reply to this request, if it's the master's latest, or the select that that matched.
@@ -147,6 +146,7 @@ pub fn Session.take_turn(
   request: Request,
   edit plant: Plant,
   now: MonotonicTime,
+  timeout: Duration,  // for a new selection
 ) -> Response? fails Superseded {
   claim fails == (old self).has_abandoned(connection)
   claim if fails {
@@ -156,6 +156,7 @@ pub fn Session.take_turn(
       connection,
       request,
       now,
+      timeout,
       response: result,
       before: old self,
       after: self,
@@ -168,10 +169,16 @@ pub fn Session.take_turn(
 
   proof if @transfer is some(transfer) { ids_tell_events_apart(transfer.part, @queue.queued()) }
   if not @attach(connection) { fail Superseded {} }
-  @handle(request, edit plant, now)
+  @handle(request, edit plant, now, timeout)
 }
 
-fn Session.handle(edit self, request: Request, edit plant: Plant, now: MonotonicTime) -> Response? {
+fn Session.handle(
+  edit self,
+  request: Request,
+  edit plant: Plant,
+  now: MonotonicTime,
+  timeout: Duration,
+) -> Response? {
   // Nothing but a matching operate changes the dam, and an operate uses the selection up.
   claim if not (old self).has_selected(request, now) { identical(plant, old plant) }
   claim if request.function is :operate { @selection() is none }
@@ -181,9 +188,10 @@ fn Session.handle(edit self, request: Request, edit plant: Plant, now: Monotonic
     controls.was_obeyed(request.objects, plant, old plant)
   }
 
-  // A selection comes from a select request, and its time is that request's.
+  // A selection comes from a select request, and has the whole timeout from that request's time.
+  spec fresh = Selection { request, timer: Timer { started_at: now, timeout } }
   claim if @selection() is some(selection) and @selection() != (old self).selection() {
-    request.function is :select and selection.request == request and selection.made_at == now
+    request.function is :select and selection == fresh
   }
 
   claim if request.function is :confirm {
@@ -196,7 +204,7 @@ fn Session.handle(edit self, request: Request, edit plant: Plant, now: Monotonic
   claim if request.function is :select
       and (old self).kept_reply_to(request) is none
       and controls.is_acceptable(request.objects, old plant) {
-    @selection() is some(selection) and selection.request == request and selection.made_at == now
+    @selection() == fresh
   }
 
   // A retransmission changes nothing, and gets the same reply. Only a read may be answered afresh.
@@ -265,7 +273,7 @@ fn Session.handle(edit self, request: Request, edit plant: Plant, now: Monotonic
   previous = @last.take()
   @spent_select = none
   @transfer = none
-  exchange = try @carry_out(request, selection, edit plant, now)
+  exchange = try @carry_out(request, selection, edit plant, now, timeout)
   @last = exchange
   if selection is some(made) and made.matches(request) { @spent_select = previous }
   @respond(exchange.reply)
@@ -295,6 +303,7 @@ fn Session.carry_out(
   selection: Selection?,
   edit plant: Plant,
   now: MonotonicTime,
+  timeout: Duration,
 ) -> Exchange? {
   proved require @last is none
 
@@ -308,7 +317,7 @@ fn Session.carry_out(
     :write => Reply { sequence, problem: @write(request.objects) }
     // Masters send this as they start up, and it's already so.
     :disable_unsolicited => Reply { sequence }
-    :select => return select(request, plant, now)
+    :select => return select(request, plant, Timer { started_at: now, timeout })
     :operate => match @objection_to(request, selection, now) {
       some(status) => echo(request, plant.gates.size, _ => status)
       none => operate(request, edit plant)
@@ -322,10 +331,10 @@ fn Session.carry_out(
 
 // ## Select before operate
 
-fn select(request: Request, plant: Plant, now: MonotonicTime) -> Exchange {
+fn select(request: Request, plant: Plant, timer: Timer) -> Exchange {
   require request.function is :select
-  claim result.request == request and (result.selected_at is none or result.selected_at == now)
-  claim if controls.is_acceptable(request.objects, plant) { result.selected_at == now }
+  claim result.request == request and (result.timer is none or result.timer == timer)
+  claim if controls.is_acceptable(request.objects, plant) { result.timer == timer }
 
   var is_accepted = true
   reply = echo(request, plant.gates.size, control => {
@@ -338,8 +347,11 @@ fn select(request: Request, plant: Plant, now: MonotonicTime) -> Exchange {
     status
   })
 
-  selected_at = if is_accepted and reply.problem is none { now } else { none }
-  Exchange { request, reply, selected_at }
+  Exchange {
+    request,
+    reply,
+    timer: if is_accepted and reply.problem is none { timer } else { none },
+  }
 }
 
 fn Selection.matches(self, request: Request) -> Bool {
@@ -356,7 +368,7 @@ fn Session.objection_to(
 ) -> Status? {
   made = selection else return :no_select
   if not made.matches(request) { return :no_select }
-  if now - made.made_at >= @select_timeout { return :timeout }
+  if made.timer.has_expired(now) { return :timeout }
   none
 }
 

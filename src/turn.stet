@@ -3,13 +3,14 @@ import ./application { Reply, Request, Response }
 import ./controls
 import ./events { Change }
 import ./plant { Plant }
-import ./session { ConnectionId, Session }
+import ./session { ConnectionId, Session, Timer }
 
 // A request and its response, with its master's session and the dam on either side of them.
 pub spec data Turn {
   connection: ConnectionId,
   request: Request,
   now: MonotonicTime,
+  timeout: Duration,  // the select timeout that's in force
   response: Response?,
   before: Session,
   after: Session,
@@ -48,8 +49,8 @@ spec fn Turn.obeys_just_the_selection(self) -> Bool {
   }
 }
 
-// A selection is made by a select, at that time, and only outlasts its own repeat or a
-// confirmation. A new select of orders that the gates would take is never turned down.
+// A selection is made by a select, at that time and with that timeout, and only outlasts its own
+// repeat or a confirmation. A new select of orders that the gates would take is never turned down.
 spec fn Turn.selects_just_when_asked(self) -> Bool {
   selection = @after.selection()
     else return @request.function is not :select
@@ -59,7 +60,9 @@ spec fn Turn.selects_just_when_asked(self) -> Bool {
   if @is_on_same_connection() and @before.selection() == selection {
     @request.function is :confirm or @request == selection.request
   } else {
-    @request.function is :select and selection.request == @request and selection.made_at == @now
+    @request.function is :select
+      and selection.request == @request
+      and selection.timer == Timer { started_at: @now, timeout: @timeout }
   }
 }
 

@@ -124,7 +124,8 @@ def real_time_is_kept_with_every_class_full():
 
     # The status has whole seconds, and the exercise may have up to one more to catch up.
     assert int(lines[0].split()[1]) - seconds_before > passed - 2, "the exercise fell behind"
-    assert lines[1 + GATES:-1] == [f"master {it}: 30,000 events queued, overflowed" for it in MASTERS]
+    assert lines[1 + GATES:-2] == [f"master {it}: 30,000 events queued, overflowed" for it in MASTERS]
+    assert lines[-2] == "select timeout 10.0 s"
     wait_for_openings(masters[0], [1000] * GATES)
 
 
