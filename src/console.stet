@@ -11,6 +11,7 @@ import ./instruction { Instruction }
 import ./link { Address }
 import ./outstation { Outstation, Shared }
 import ./pacing
+import ./scenario { Tenths, Timeout }
 import ./session { Session }
 
 const max_line_size = 1024
@@ -21,6 +22,7 @@ const help = """
   repair GATE jam|power|local|sensor
   inflow M3S
   level METERS
+  timeout SECONDS
   pause
   resume
   speed N
@@ -74,6 +76,9 @@ fn reply_to(edit connection: listener.Connection, command: Str) -> Text {
     return shared_state.read(Shared, station => station.debrief.report()) + "ok"
   }
 
+  words = command.words().list()
+  if words is ["timeout", ..] { return set_select_timeout(words[1..]) }
+
   {
     if exercise_clock.read_command(command) is some(setting) {
       return set_clock(edit connection, setting)
@@ -88,6 +93,22 @@ fn reply_to(edit connection: listener.Connection, command: Str) -> Text {
   }
 
   "ok"
+}
+
+fn set_select_timeout(arguments: [Str]) -> Text {
+  seconds = read_timeout(arguments)
+    else return "error: the timeout must be from 0.1 to 3600 seconds, in tenths"
+  shared_state.change(
+    Shared,
+    (station, _) => station.set_select_timeout(seconds, Clock.monotonic()),
+  )
+  "ok"
+}
+
+fn read_timeout(arguments: [Str]) -> Timeout? {
+  [word] = arguments else return none
+  seconds = try Tenths.read(word)
+  if 0.1 <= seconds <= 3600 { seconds } else { none }
 }
 
 fn set_clock(edit connection: listener.Connection, command: Command) -> Text {

@@ -9,6 +9,7 @@ import ./link { Address }
 import ./plant { Plant }
 import ./points { Point }
 import ./rating { Meters }
+import ./scenario { Timeout }
 
 const max_lines = 10_000
 
@@ -18,6 +19,7 @@ pub type Verb = select | operate | direct
 
 pub type Entry =
   | instruction(Source, Instruction)
+  | timeout(Timeout)
   | control(master: Address, verb: Verb, control: Control, status: Status)
   | alarm(index: u16, is_on: Bool)  // by its binary input
 
@@ -161,6 +163,7 @@ fn describe(entry: Entry) -> Text {
     :instruction(source, :inflow(flow)) => "{source.name} inflow {fixed(flow, 1)}"
     :instruction(source, :level(level)) => "{source.name} level {fixed(level, 3)}"
     :instruction(source, given) => "{source.name} {given}"
+    :timeout(seconds) => "instructor timeout {seconds}"
     :control(master, verb, control, status) =>
       "master {master} {verb.name} {describe_control(control)} {status.name.upper_ascii()}"
     :alarm(index, true) => "alarm {points.alarm_name(index)} on"

@@ -683,8 +683,8 @@ test "a script holds the start, and stops the clock after all its entries for th
   })
 }
 
-test "a script can't resume, advance or debrief" with scenarios {
-  action = each("resume", "advance 1", "debrief")
+test "a script can't resume, advance, debrief or set the timeout" with scenarios {
+  action = each("resume", "advance 1", "debrief", "timeout 5")
   file = samples.scenario_json("\"script\": [\{ \"at_seconds\": 1, \"action\": \"{action}\" }]")
   scenarios.run(main, autostart: false, files: [("dam.json", file)], () => {
     result = run_command("--listen 127.0.0.1:8090 --scenario dam.json")
@@ -1054,5 +1054,125 @@ test "the status has the scenario's timeout just before the clock, however long 
   with_select_timeout(Tenths.read(shown) else panic("that isn't a time"), () => {
     expect answer_to("status").last_items(2)
       == ["select timeout {shown} s", "clock 0.0 s, paused, speed 1"]
+  })
+}
+
+test "the help lists the timeout" with scenarios {
+  with_calm_dam(() => { expect answer_to("help").has("timeout SECONDS") })
+}
+
+test "a timeout changes only its own line of the status" with scenarios {
+  with_exercise(samples.still_lake(), () => {
+    var expected = answer_to("status")
+    expect expected.last_items(2) == ["select timeout 10.0 s", "clock 0.0 s, paused, speed 1"]
+    for (given, shown) in [("3600", "3600.0"), ("0.1", "0.1")] {
+      instruct(["timeout {given}"])
+      expected[expected.size - 2] = "select timeout {shown} s"
+      expect answer_to("status") == expected
+    }
+
+    for number in 1..=3 { expect expected.has("master {number}: 0 events queued") }
+  })
+}
+
+test "every master's new select gets a longer timeout" with scenarios {
+  orders = [(Master {}, "29 02 17 01 00 f4 01"), (second_master(), "29 02 17 01 01 64 00")]
+  with_select_timeout(2, () => {
+    instruct(["timeout 60"])
+    for (master, control) in orders { expect status_of("c0 03", control, master) == "00" }
+
+    wait(3s)
+    for (master, control) in orders { expect status_of("c1 04", control, master) == "00" }
+
+    _ = answer_to("advance 30")
+    expect status_line("gate 1:").starts_with("gate 1: 15.0% open")
+    expect status_line("gate 2:").starts_with("gate 2: 10.0% open")
+  })
+}
+
+// Selects gate 1's open button, and returns its operate's status. Times count from the select.
+fn open_gate_1(commands: [(Duration, Str)], operate_at: Duration) -> Text {
+  selected = Clock.monotonic()
+  expect status_of("c0 03", button(0)) == "00"
+  for (at, command) in commands {
+    wait(selected + at - Clock.monotonic())
+    instruct([command])
+  }
+
+  wait(selected + operate_at - Clock.monotonic())
+  status_of("c1 04", button(0))
+}
+
+fn expect_gate_1_to_stay_closed() {
+  _ = answer_to("advance 30")
+  expect status_line("gate 1:") == "gate 1: 0.0% open, 0.0 m3/s"
+}
+
+test "a waiting selection gets a longer timeout, counted from its select" with scenarios {
+  (operate_at, status) = each((4s, "00"), (5.9s, "00"), (6.1s, "01"))
+  with_select_timeout(2, () => {
+    expect open_gate_1([(1s, "timeout 6")], operate_at) == status
+  })
+}
+
+test "a waiting selection gets a shorter timeout, counted from its select" with scenarios {
+  with_exercise(samples.still_lake(), () => {
+    expect open_gate_1([(2s, "timeout 3")], 4s) == "01"
+    expect_gate_1_to_stay_closed()
+  })
+}
+
+test "a longer timeout doesn't revive a selection that ran out, or was cut short" with scenarios {
+  is_cut_short = each(false, true)
+  with_select_timeout(2, () => {
+    first = if is_cut_short { (1s, "timeout 0.5") } else { (2.1s, "timeout 30") }
+    expect open_gate_1([first, (first.0 + 500ms, "timeout 60")], 4s) == "01"
+    expect_gate_1_to_stay_closed()
+  })
+}
+
+test "each timeout has a line in the debrief, even if it's the same" with scenarios {
+  with_exercise(samples.still_lake(), () => {
+    expect type_line("advance 12.5\ntimeout 1\ntimeout 1").lines()
+      == ["clock 12.5 s, paused, speed 1", "ok", "ok", "ok"]
+    third = Master { connection: "c", address: 3 }
+    expect status_of("c0 03", button(3), third) == "00"
+    wait(2s)
+    expect status_of("c1 04", button(3), third) == "01"
+    expect answer_to("debrief") == [
+      "12.5 instructor timeout 1.0",
+      "12.5 instructor timeout 1.0",
+      "12.5 master 3 operate gate 2 to 100.0% TIMEOUT",
+      still_summary,
+    ]
+  })
+}
+
+test "a bad timeout says what's allowed, and changes nothing" with scenarios {
+  with_exercise(samples.still_lake(), () => {
+    for given in ["", "0", "-1", "0.05", "3600.1", "5 6", "1.25", "nan", "99999999999999999999"] {
+      expect type_line("timeout {given}")
+        == "error: the timeout must be from 0.1 to 3600 seconds, in tenths\n"
+    }
+
+    expect status_line("select ") == "select timeout 10.0 s"
+    expect answer_to("debrief") == [still_summary]
+  })
+}
+
+test "a timeout is in real seconds while the exercise runs fast" with scenarios {
+  (operate_at, status) = each((1.9s, "00"), (2.1s, "01"))
+  with_exercise(samples.still_lake(), () => {
+    instruct(["speed 100", "resume"])
+    expect open_gate_1([(1s, "timeout 2")], operate_at) == status
+  })
+}
+
+test "a timeout takes effect during an advance, which goes on" with scenarios {
+  set_time_limit(120s)
+  (operate_at, status) = each((400ms, "00"), (600ms, "01"))
+  with_long_advance(() => {
+    expect open_gate_1([(150ms, "timeout 0.5")], operate_at) == status
+    expect clock_line().ends_with("advancing, speed 1")
   })
 }

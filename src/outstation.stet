@@ -137,6 +137,14 @@ pub fn Outstation.set_clock(edit self, command: Command) fails Mistake {
 
 fn Outstation.select_timeout(self) -> Duration { 100ms * @select_timeout_seconds.units }
 
+pub fn Outstation.set_select_timeout(edit self, seconds: Timeout, now: MonotonicTime) {
+  @select_timeout_seconds = seconds
+  timeout = @select_timeout()
+  for master in @masters { @sessions.at_to_edit(master).retime_selection(timeout, now) }
+
+  @debrief.add(@clock.elapsed, :timeout(seconds))
+}
+
 fn Outstation.pass_time(edit self, time: Moment) {
   claim @has_reported(old self, time, none)
 

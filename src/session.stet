@@ -102,6 +102,15 @@ pub fn Session.selection(self) -> Selection? {
   Selection { request: last.request, timer: try last.timer }
 }
 
+// A selection that has expired keeps the timeout that it ran out of, so nothing can revive it.
+pub fn Session.retime_selection(edit self, timeout: Duration, now: MonotonicTime) {
+  last = @last else return
+  timer = last.timer else return
+  if not timer.has_expired(now) {
+    @last = Exchange { ..last, timer: Timer { ..timer, timeout } }
+  }
+}
+
 // Whether this is an operate request that matches this master's selection, however late it is.
 pub spec fn Session.is_matched_by(self, request: Request) -> Bool {
   request.function is :operate
