@@ -3,6 +3,7 @@
 // debrief.
 import ./gate { Fault }
 import ./rig { Rig, Who }
+import ./scenario { Tenths }
 
 // ## Commands
 
@@ -74,7 +75,13 @@ fn Hoist.stall_if_jammed(edit self) {
 }
 
 data Message { verb: Verb, sequence: Int, commands: List<Command> }
-data Choice { commands: List<Command>, sequence: Int, expires: Duration }
+
+data Choice {
+  commands: List<Command>,
+  sequence: Int,
+  seconds_waited: Int = 0,
+  is_late: Bool = false,
+}
 
 data Operator {
   choice: Choice? = none,
@@ -86,6 +93,7 @@ data World {
   rig: Rig,
   hoists: List<Hoist> = [Hoist { speed: 10 }, Hoist { speed: 1 }],
   operators: List<Operator> = [Operator {}, Operator {}],
+  timeout_seconds: Int = 2,
   debrief: List<Text> = [],
   alarms_on: Set<Text> = Set(),
 }
@@ -169,7 +177,7 @@ fn World.decide(edit self, who: Who, message: Message) -> List<u8> {
       and chosen is some(choice)
       and choice.commands == commands
       and (choice.sequence + 1) % 16 == sequence {
-    is_late = @rig.elapsed >= choice.expires
+    is_late = choice.is_late
     return encode(commands, it => @answer(who, verb, it, if is_late { 1 } else { @obey(it) }))
   }
 
@@ -178,7 +186,7 @@ fn World.decide(edit self, who: Who, message: Message) -> List<u8> {
   match verb {
     :select => {
       if commands.all(it => @status(it) == 0) {
-        @operators[Int(who)].choice = Choice { commands, sequence, expires: @rig.elapsed + 2s }
+        @operators[Int(who)].choice = Choice { commands, sequence }
       }
 
       encode(commands, it => @answer(who, verb, it, @status(it)))
@@ -215,8 +223,25 @@ fn World.resend(edit self, who: Who, age: Age) {
   @send(who, history.get(history.size - 1 - age) else return)
 }
 
+// Once a choice is late, it stays so.
+fn World.age_choices(edit self, seconds: Int) {
+  for edit operator in @operators {
+    edit choice = operator.choice else continue
+    choice.seconds_waited += seconds
+    if choice.seconds_waited >= @timeout_seconds { choice.is_late = true }
+  }
+}
+
+fn World.set_timeout(edit self, seconds: Patience) {
+  @rig.set_timeout(Tenths.units(10 * seconds))
+  @note("instructor timeout {seconds}.0")
+  @timeout_seconds = seconds
+  @age_choices(0)
+}
+
 fn World.wait_a_second(edit self) {
   @rig.elapsed += 1s
+  @age_choices(1)
   for _ in 0..10 {
     @rig.station.step(Moment.epoch())
     for edit hoist in @hoists {
@@ -247,6 +272,7 @@ fn World.toggle(edit self, index: Size, fault: Fault) {
 type Advance = Int where 0 <= it <= 2
 type Age = Int where 0 <= it <= 3  // A master's latest message has age 0.
 type Ages = List<Age> where 1 <= it.size <= 4
+type Patience = Int where 1 <= it <= 4  // a select timeout, in seconds
 type HoistIndex = Int where 0 <= it <= 1
 
 // A poll, a write, a function that's left out, and one that's never answered.
@@ -270,6 +296,7 @@ type Action =
   | confirm
   | reconnect
   | wait
+  | timeout(Patience)
   | toggle(HoistIndex, Fault)
 
 fn World.act(edit self, who: Who, action: Action) {
@@ -308,6 +335,7 @@ fn World.act(edit self, who: Who, action: Action) {
       @operators[Int(who)].first_echoes.retain(it => it.0.verb is not :select)
     }
     :wait => @wait_a_second()
+    :timeout(seconds) => @set_timeout(seconds)
     :toggle(index, fault) => @toggle(index, fault)
   }
 
@@ -355,4 +383,20 @@ test "of all pairs of sequence numbers, an operate only works with the one after
   advance = each(0..16)
   world.ask(:first, :operate, commands, advance)
   expect world.rig.station.plant.gates.map(it => it.is_at_rest()) == [true, advance != 1]
+}
+
+test "however waits and timeouts come between a select and its operate, they agree with the model" {
+  var world = World { rig: Rig() }
+  world.ask(:first, :select, [Command { number: :one, form: :press(:open), is_wide: false }])
+  world.wait_a_second()
+  world.ask(:second, :select, [Command { number: :two, form: :press(:open), is_wide: false }])
+  for _ in 0..4 {
+    world.act(:first, each(:wait, :repeat, :timeout(1), :timeout(3)))
+  }
+
+  for who in Who.all { world.act(who, :operate_choice_of(who)) }
+
+  // A later timeout doesn't change what a retransmission gets.
+  world.set_timeout(each(1, 4))
+  for who in Who.all { world.act(who, :resend([1, 0])) }
 }

@@ -1176,3 +1176,23 @@ test "a timeout takes effect during an advance, which goes on" with scenarios {
     expect clock_line().ends_with("advancing, speed 1")
   })
 }
+
+test "masters that select just as the timeout changes get the new one, in any order"
+    with scenarios {
+  (at_first, command, status) = each((2, "timeout 60", "00"), (10, "timeout 1", "01"))
+  with_select_timeout(Tenths.units(10 * at_first), () => {
+    masters = [Master {}, second_master()]
+    _ = simulate(
+      only: [],
+      () => tasks.all(
+        () => instruct([command]),
+        () => tasks.map(masters, master => {
+          expect status_of("c0 03", half_open, master) == "00"
+        }),
+      ),
+    )
+
+    wait(3s)
+    for master in masters { expect status_of("c1 04", half_open, master) == status }
+  })
+}

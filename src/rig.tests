@@ -3,6 +3,7 @@ import ./application
 import ./hex
 import ./outstation { Outstation }
 import ./samples
+import ./scenario { Timeout }
 import ./session { ConnectionId }
 
 pub type Who = first | second
@@ -24,11 +25,14 @@ pub fn Rig.new(queue_size: Int = 300) -> Rig {
   rig
 }
 
+fn Rig.now(self) -> MonotonicTime { MonotonicTime.distant_past() + @elapsed }
+
+pub fn Rig.set_timeout(edit self, seconds: Timeout) { @station.set_select_timeout(seconds, @now()) }
+
 pub fn Rig.send(edit self, who: Who, fragment: [u8]) -> List<u8> {
   request = application.parse_request(fragment) else panic("that isn't a request")
-  now = MonotonicTime.distant_past() + @elapsed
   address = u16(Int(who) + 1)
-  response = @station.handle(address, @connections[Int(who)], request, now, @time)
+  response = @station.handle(address, @connections[Int(who)], request, @now(), @time)
   (response else return []).encode()
 }
 
