@@ -129,6 +129,21 @@ def real_time_is_kept_with_every_class_full():
     wait_for_openings(masters[0], [1000] * GATES)
 
 
+def a_timeout_reaches_every_masters_largest_selection():
+    masters = [connect(address) for address in MASTERS]
+    objects = struct.pack("<BBBH", 41, 2, 0x28, 407)
+    objects += b"".join(struct.pack("<HhB", i % GATES, 0, 0) for i in range(407))
+    before = status()
+    for master in masters:
+        assert master.ask(SELECT, objects)[4:] == objects
+
+    # The first of these ends every selection, and the rest revive none.
+    time.sleep(0.1)
+    instruct(["timeout 0.1"] + ["timeout 3600"] * 100)
+    assert [master.ask(OPERATE, objects)[-1] for master in masters] == [1] * len(MASTERS)
+    assert status()[1:-1] == before[1:-2] + ["select timeout 3600.0 s"]
+
+
 def the_largest_read_gets_everything_once():
     points = connect(2).poll(((CLASS_0 + EVENT_CLASSES) * 171)[:2046])
     assert len(points) == 3 * QUEUE_SIZE + 5 + 14 * GATES
@@ -146,6 +161,7 @@ try:
     for check in [every_master_moves_its_own_gate_at_once, the_largest_control_request_works,
                   full_queues_come_out_in_order_after_a_reconnect,
                   real_time_is_kept_with_every_class_full,
+                  a_timeout_reaches_every_masters_largest_selection,
                   the_largest_read_gets_everything_once, noise_harms_nobody]:
         began = time.monotonic()
         check()
