@@ -42,11 +42,17 @@ pub type Outstation {
   claim every method except [handle] { @debrief.has_added_no_control(old @debrief) }
   // Time only passes by whole steps, so no pace can skip any of it.
   claim every method except [step, pass_time] { @clock.elapsed == old @clock.elapsed }
+  // A select timeout lasts until the next one is set.
+  claim every method except [set_select_timeout] {
+    @select_timeout_seconds == old @select_timeout_seconds
+  }
 
 pub fn Outstation.new(scenario: Scenario, time: Moment) -> Outstation {
   claim every master in scenario.dnp3.masters {
     result.masters.has(master) and result.sessions.has(master)
   }
+
+  claim result.select_timeout_seconds == scenario.dnp3.select_timeout_seconds
 
   masters = Frozen.of(Set.of(scenario.dnp3.masters))
   var sessions = Table<Address, Session>()
@@ -137,10 +143,54 @@ pub fn Outstation.set_clock(edit self, command: Command) fails Mistake {
 
 fn Outstation.select_timeout(self) -> Duration { 100ms * @select_timeout_seconds.units }
 
+spec fn Outstation.has_retimed(
+  self,
+  master: Address,
+  timeout: Duration,
+  now: MonotonicTime,
+  before: Outstation,
+) -> Bool {
+  was = before.sessions.get(master) else return true
+  @sessions.get(master) is some(session) and session.has_retimed(timeout, now, was)
+}
+
 pub fn Outstation.set_select_timeout(edit self, seconds: Timeout, now: MonotonicTime) {
+  // It touches no gate, and each selection that's waiting gets the new time.
+  claim identical(self, Outstation {
+    ..old self,
+    select_timeout_seconds: seconds,
+    sessions: @sessions,
+    debrief: @debrief,
+  })
+
+  claim every master in @masters { @has_retimed(master, 100ms * seconds.units, now, old self) }
+
+  // Nobody gains or loses an event, and no operate that would be refused now can work later.
+  claim every master in @masters {
+    if old @sessions.get(master) is some(was) and @sessions.get(master) is some(session) {
+      identical(session.queue, was.queue) and every request: Request {
+        every later: MonotonicTime {
+          if later >= now and session.has_selected(request, later) {
+            was.has_selected(request, now)
+          }
+        }
+      }
+    }
+  }
+
   @select_timeout_seconds = seconds
   timeout = @select_timeout()
-  for master in @masters { @sessions.at_to_edit(master).retime_selection(timeout, now) }
+  for master in @masters {
+    invariant every other in @masters {
+      if _rest.has(other) {
+        identical(@sessions.get(other), old @sessions.get(other))
+      } else {
+        @has_retimed(other, timeout, now, old self)
+      }
+    }
+
+    @sessions.at_to_edit(master).retime_selection(timeout, now)
+  }
 
   @debrief.add(@clock.elapsed, :timeout(seconds))
 }

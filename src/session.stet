@@ -102,8 +102,27 @@ pub fn Session.selection(self) -> Selection? {
   Selection { request: last.request, timer: try last.timer }
 }
 
+// Whether a selection that was waiting now has this timeout, and all else is as it was.
+pub spec fn Session.has_retimed(
+  self,
+  timeout: Duration,
+  now: MonotonicTime,
+  before: Session,
+) -> Bool {
+  if before.last is some(last)
+      and last.timer is some(timer)
+      and now - timer.started_at < timer.timeout {
+    retimed = Exchange { ..last, timer: Timer { started_at: timer.started_at, timeout } }
+    identical(self, Session { ..before, last: retimed })
+  } else {
+    identical(self, before)
+  }
+}
+
 // A selection that has expired keeps the timeout that it ran out of, so nothing can revive it.
 pub fn Session.retime_selection(edit self, timeout: Duration, now: MonotonicTime) {
+  claim @has_retimed(timeout, now, old self)
+
   last = @last else return
   timer = last.timer else return
   if not timer.has_expired(now) {
