@@ -17,3 +17,27 @@ I saw each of these. None breaks a written rule, but each could hurt a lesson. T
 5. **A frame that's cut short loses the good requests behind it.** After the header alone of a largest frame, the next 16 polls got no reply.
 6. **A `pause` on the advancing console is only noticed every 0.1 s.** On the sample dam, that's over two hours of exercise time. `advance 3600` and `pause`, sent together, ran the whole hour.
 7. **A stop gives away a failed sensor's true opening.** Gate 2's reading was stuck at 5.0% and offline, and after a stop its analog output read the true 15.0%.
+
+## 2027-01-07, at 8788249
+**One small bug, which a class is very unlikely to meet.** I read the code, and drove the built program where the review above didn't:
+- **The lake.** On 40 random dams, some below sea level, the levels, flows, openings and the debrief's summary matched a model of my own. README.md's lesson came out as printed.
+- **Reads and overflow.** 4,300 mixed reads, in every format and with counts and ranges, from queues of 1 to 400 a class, with missed confirmations and reconnects. Their objects and indications matched a model, apart from events' times, which I didn't compare.
+- **The link.** 300 commands as confirmed data, with small segments, repeated frames, link tests and resets. Two masters on one connection, the 30 seconds within a frame, and 3,840 random pairs of addresses.
+- **Load.** The exercise kept real time through floods of noise, of the largest reads and of polls that were never read, and another master's slowest reply took 0.5 s. Speeds 1, 3, 7, 33 and 100 kept time. Memory stayed near 5 MB over 32 exercise days and 12,000 connections. Just after 900 idle connections were opened, a new master once waited 4.6 s, and under a second in five more tries.
+- **Files and restarts.** A scenario through a link or a pipe, replaced while in use, doubled, or with a repeated key, and the order of 5,000 script entries with many ties. A restart during an advance, and a machine that stalls between select and operate.
+
+### Bug
+1. **Master 17060 can't talk to outstation 4641.**
+   - Input: the sample scenario with `"dnp3": { "outstation": 4641, "masters": [17060] }`. That master connects, and sends a link reset, a request for the link's status, a poll or a select.
+   - Right answer: the usual reply. The scenario was accepted, the master is listed, and its connection begins with 05 64, so NOTES.md gives no reason to close it.
+   - What it did: it closed the connection each time with no reply, and logged once that "a session started with HTTP, TLS or STUN". Master 17061, outstation 4640, the two addresses swapped and all the other pairs that I tried worked.
+
+### For the owner to decide
+I saw each of these. None breaks a written rule, but each could hurt a lesson. The likeliest come first.
+1. **Total outflow leaves out water that goes over the dam.** On the sample scenario, left alone for 1,700 s, trainees read an inflow of 900.0 m³/s, an outflow of 52.8 and a lake that has stopped rising. Should the total include the overtopping?
+2. **A long advance can leave a trainee's last reading far out of date.** On the sample scenario, all gates were opened at 1,300 s, before `advance 14400`. The master then collected all of its events, and the last level among them was 108.070 m, with the lake at 102.248 m. No event corrected that in the next hour. It was shown the overflow, so it has to read the present values then.
+3. **A blank line keeps `pause` from ending an advance.** On the advancing console I pressed Enter, and then gave `pause`. The blank line counted as a command ahead of it, so all of `advance 86400` ran, and that can't be undone.
+4. **A last console line with no newline is dropped, with no error.** I piped in the token, `fault 1 power` and `level 108`, as from a file with no final newline. The first two got `ok`. The last got no reply, and the level was never set.
+5. **The first rating row may have flows, though it's the sill.** With the sample's table cut to begin at 104 m, and no inflow, an open gate passed 192.0 m³/s for hours while the lake stayed at 104.000 m. Should such a table be refused?
+6. **One trainee can empty the debrief.** 25 direct operates of 407 controls each, all refused, took 0.2 s and pushed out every earlier line of the lesson, leaving `dropped 192`.
+7. **A script's `pause` with no `--console` holds for good, with no warning.** The program started as usual, and an operate got SUCCESS, but the gate didn't move.
