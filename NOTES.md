@@ -1,8 +1,7 @@
 # Notes
 
 ## Open questions
-- Should a longer `timeout` bring back a selection that has already expired? For now it doesn't: that selection is no longer waiting, and rule 1 says that it can't move a gate. Its operate gets TIMEOUT, and the trainee selects again.
-- Should a `timeout` overtake its own console's `advance`? For now it waits its turn there, like that console's other commands, so that commands that are piped in keep their exercise times. From any other console it takes effect during the advance.
+None.
 
 ## What must always hold
 1. A gate only starts to move when my operate request matches the selection that I've just made, before that expires. Nobody else's selection will do, and each selection works once. One that has expired stays expired, whatever the timeout becomes.

@@ -1,4 +1,5 @@
 # Reviews
+The owner has decided all the cases below. Cases 1, 3, 4 and 5 of 2027-01-07 are faults, like its bug, and the rest stay as built.
 
 ## 2027-01-06, at 6ce2fc0
 **No bug found.** I read the code, and drove the built program over sockets:
