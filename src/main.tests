@@ -907,22 +907,25 @@ test "a script's pause ends an advance, and the entries beside it still run" wit
 
 // ## The same lesson at any pace
 
-// Collects all of master 1's events, and compares them with that station's, apart from their times.
-fn expect_events_of(station: Outstation) {
+// Collects and confirms all of master 1's events.
+fn drain_events() -> List<Text> {
   var seen = List<Text>()
   loop {
     batch = poll_for(all_classes, 0)
-    if batch.is_empty() { break }
-    seen.push(batch)
+    if batch.is_empty() { return seen }
+    for event in batch.split_text(", ") { seen.push(event) }
     _ = Master {}.ask("c0 00")
   }
+}
 
+// Compares all of master 1's events with that station's, apart from their times.
+fn expect_events_of(station: Outstation) {
   expected = station.sessions.at(1).queue.events().map(event => {
     point = event.change.point
     "{point.kind.name.trim_suffix("_input")} {point.index} = {point.value}"
   })
 
-  expect seen.join(", ") == expected.join(", ")
+  expect drain_events() == expected
 }
 
 test "the flood at speed 100 has the same debrief and events as when it's advanced" with scenarios {
@@ -1194,5 +1197,44 @@ test "masters that select just as the timeout changes get the new one, in any or
 
     wait(3s)
     for master in masters { expect status_of("c1 04", half_open, master) == status }
+  })
+}
+
+// ## Water that adds up
+
+// Reads an analog input as master 1.
+fn gauge(index: u8) -> u32 {
+  range = hex.text([index, index])
+  hex.bytes(Master {}.ask("c0 01 1e 01 00 {range}")).le32(12) else panic("there's no such input")
+}
+
+test "the total outflow counts a flood that runs over the dam" with scenarios {
+  with_exercise(samples.held_flood(), () => {
+    _ = answer_to("advance 1700")
+    expect [gauge(0), gauge(1), gauge(2), gauge(4)] == [110_000, 9000, 9000, 528]
+    expect answer_to("status")[0]
+      == "time 1700 s, lake 110.000 m, inflow 900.0 m3/s, outflow 900.0 m3/s"
+
+    _ = answer_to("advance 100")
+    expect [gauge(1), gauge(2)] == [2500, 2500]
+    expect drain_events().filter(event => event.starts_with("analog 2 ")).last_items(2)
+      == ["analog 2 = 9000", "analog 2 = 2500"]
+  })
+}
+
+test "at the top of the dam, the total outflow is the inflow or the gates' flow, whichever is more"
+    with scenarios {
+  var exercise = samples.still_lake()
+  exercise.gates[0].open_percent = 100
+  with_exercise(exercise, () => {
+    for (command, total, through_gate) in [
+      ("level 110", 4850, 4850),
+      ("inflow 300", 4850, 4850),
+      ("inflow 600", 6000, 4850),
+      ("level 109", 4525, 4525),
+    ] {
+      instruct([command])
+      expect gauge(2) == total and gauge(4) == through_gate
+    }
   })
 }
