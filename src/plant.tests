@@ -36,3 +36,32 @@ test "even a tiny lake doesn't drain below the sill" {
   plant.run_for(1s)
   expect plant.level == 100.0
 }
+
+type Depth = Int where 0 <= it <= 10  // in meters above the sill
+type Inflow = Int where 0 <= it <= 1000
+type Happening = level(Depth) | inflow(Inflow) | order(is_first: Bool, to: gate.Opening)
+
+test "the lake gains what flows in, less what's shown flowing out" (happenings: List<Happening>) {
+  area = 1000.0  // in square meters
+  var plant = Plant { ..Plant(samples.scenario()), area: area / 1e6 }
+  for happening in happenings {
+    match happening {
+      :level(depth) => plant.follow(:level(100.0 + F64(depth)))
+      :inflow(flow) => plant.follow(:inflow(F64(flow)))
+      :order(is_first, opening) => plant.order(if is_first { 0 } else { 1 }, :move_to(opening))
+    }
+
+    for _ in 0..20 {
+      (before, surplus) = (plant.level, plant.inflow - plant.outflow())
+      plant.step()
+      kept = (plant.level - before) * area / 0.1
+
+      // The step that fills the lake only has room for some of its water.
+      if before < 110.0 and plant.level == 110.0 {
+        expect kept <= surplus + 0.0001
+      } else {
+        expect is_near(kept, surplus)
+      }
+    }
+  }
+}
