@@ -15,6 +15,7 @@ None.
 9. Every order that a gate took is in the debrief exactly once, under its master, or is counted as dropped.
 10. Changing the select timeout never starts or stops a gate, and adds or removes no event.
 11. Every master's new select gets the timeout that `status` shows.
+12. While the lake stays at the top of the dam, total outflow equals inflow.
 
 ## Other rules
 - A master is a link address that the scenario lists, and its selection is tied to its connection. A reconnect keeps its events and cancels its selection. Anyone who can reach the port can use any listed address.

@@ -28,7 +28,12 @@ pub fn Plant.new(scenario: Scenario) -> Plant {
 
 pub fn Plant.flow_through(self, gate: Gate) -> F64 { @rating.flow(@level, gate.percent_open()) }
 
-pub fn Plant.outflow(self) -> F64 { @gates.sum(gate => @flow_through(gate)) }
+fn Plant.flow_through_gates(self) -> F64 { @gates.sum(gate => @flow_through(gate)) }
+
+// A full lake has no room for what the gates don't pass, so that runs over the dam.
+pub fn Plant.outflow(self) -> F64 {
+  if @is_overtopping() { max(@inflow, @flow_through_gates()) } else { @flow_through_gates() }
+}
 
 pub fn Plant.is_lake_high(self) -> Bool { @level >= @alarm_level }
 
@@ -66,7 +71,7 @@ pub fn Plant.step(edit self) {
   claim @coasted_from(old self)
   claim every i in 0..@gates.size { @gates[i].kept_pace_from((old @gates)[i], false) }
 
-  gained = (@inflow - @outflow()) * gate.step_time.float_seconds()
+  gained = (@inflow - @flow_through_gates()) * gate.step_time.float_seconds()
   level = @level + gained / (@area * square_meters_per_km2)
 
   // The table's first row is the spillway's sill. Its last is the top of the dam, and any more
