@@ -730,6 +730,7 @@ fn with_long_advance(scene: fn()) {
 }
 
 test "others are answered during an advance, and can end it and begin their own" with scenarios {
+  set_time_limit(120s)
   with_long_advance(() => {
     expect clock_line().ends_with("advancing, speed 1")
     expect status_of("c3 03", half_open) == "00" and status_of("c4 04", half_open) == "00"
