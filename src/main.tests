@@ -752,6 +752,17 @@ test "an advance is ended by a pause that's the next line on its own console" wi
   })
 }
 
+const not_a_command = "error: that isn't a command; try `help`\n"
+
+test "blank lines don't keep a pause from ending an advance, and still get their errors"
+    with scenarios {
+  with_long_advance(() => {
+    replies = colleague_types("\n  \r\npause\n")
+    expect replies == "{clock_line()}\nok\n{not_a_command}{not_a_command}ok\n"
+    expect exercise_time() < 24h
+  })
+}
+
 test "an advance outlasts its console" with scenarios {
   with_long_advance(() => {
     close("colleague")
