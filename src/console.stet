@@ -131,9 +131,14 @@ fn await_advance(edit connection: listener.Connection, ended_before: Size) {
     if listener.is_draining() { fail listener.EndReason.draining }
 
     // The instructor may have only this console. The line stays there, to be answered in its turn.
-    (next, rest) = connection.buffered().cut('\n')
-    if rest is not none and next.trim() == "pause" { _ = pacing.set_clock(:pause) }
+    if next_command(connection.buffered()) == "pause" { _ = pacing.set_clock(:pause) }
   }
+}
+
+// Returns the first command in this input, once all of its line has arrived.
+fn next_command(input: [u8]) -> Text? {
+  (line, rest) = input.cut('\n')
+  if rest is none { none } else { line.trim().utf8_lossy() }
 }
 
 // Tells the truth, including what the trainees' points hide.
