@@ -37,7 +37,7 @@ None.
 - Frames that are damaged, or are from or for an unlisted address, get no reply. A frame that's cut short takes what follows as its missing bytes, so requests in up to the next 282 bytes are lost with it. A connection is closed if it doesn't begin with 05 64, or is silent for 10 minutes, or for 30 seconds within a frame. Noise or a damaged frame doesn't shorten the 10 minutes, unless it ends as a frame could begin.
 - The exercise begins when the program starts, and moves in steps of 100 ms of exercise time, at any speed. If the machine falls more than a real second behind, the exercise waits for it. Script entries with the same time go in the file's order. Each gives the events that it would at the console, however soon it's undone.
 - After a resume or a change of speed, the next step comes a whole step later, and nothing is caught up. A `resume` or a `speed` that changes nothing doesn't disturb the clock.
-- On the console that's advancing, a `pause` behind another command waits its turn.
+- On the console that's advancing, a `pause` waits its turn behind any line that isn't blank, even a mistake. A line of Unicode spaces, such as no-break ones, is blank too.
 - An advance goes on if its console is closed, and `speed` doesn't end it. Its reply shows the clock paused where it ended, even if another console has resumed since.
 - A script's `pause` holds even if there's no console to resume from.
 - In the debrief, an invalid control has its reply's status like any other, so it's NO_SELECT in an operate. A jammed gate's order is a SUCCESS. An instruction that changes nothing still has a line. A direct operate that asks for no reply (function 6) has none.

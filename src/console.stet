@@ -131,14 +131,25 @@ fn await_advance(edit connection: listener.Connection, ended_before: Size) {
     if listener.is_draining() { fail listener.EndReason.draining }
 
     // The instructor may have only this console. The line stays there, to be answered in its turn.
-    if next_command(connection.buffered()) == "pause" { _ = pacing.set_clock(:pause) }
+    match next_command(connection.buffered()) {
+      some("pause") => _ = pacing.set_clock(:pause)
+      some(_) => {}
+      none => read_further(edit connection)
+    }
   }
+}
+
+// `wait_for` only takes in 64 KB, which might all be blank. If the input has ended, the console
+// finds that out in its turn.
+fn read_further(edit connection: listener.Connection) {
+  _ = connection.wait_for_more_input_or(pacing.clock_changed, 0s, () => false) catch :closed {}
 }
 
 // Returns the first command in this input, once all of its line has arrived.
 fn next_command(input: [u8]) -> Text? {
-  (line, rest) = input.cut('\n')
-  if rest is none { none } else { line.trim().utf8_lossy() }
+  whole_lines = input[..try input.find_last('\n')].utf8_lossy()
+  line = try whole_lines.split('\n').first_where(it => not it.is_blank())
+  line.trim()
 }
 
 // Tells the truth, including what the trainees' points hide.
