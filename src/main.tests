@@ -1,6 +1,7 @@
 // These tests run the real main on a simulated network and clock.
 import cursor
 import json
+import net
 import tasks
 import server/scenarios {
   checkpoint, close, connect_to, main_host, move_clock, run_command, send_sigterm, wait,
@@ -1249,4 +1250,42 @@ test "at the top of the dam, the total outflow is the inflow or the gates' flow,
       expect gauge(2) == total and gauge(4) == through_gate
     }
   })
+}
+
+// ## Every command is answered
+
+// Sends this on a console of its own, closes the sending side, and returns all the replies.
+fn pipe(input: Str) -> Text {
+  socket = net.connect("127.0.0.1", 9000)
+  expect Net.write(socket, input) is :sent
+  Net.shutdown(socket)
+
+  var replies = List<u8>()
+  while Net.read(socket, edit replies, 4096) is :ok(_) {}
+  replies.utf8_lossy()
+}
+
+const no_newline = "error: that line has no newline, so it wasn't run\n"
+
+test "a last line with no newline isn't run, and gets an error unless it's blank" with scenarios {
+  (last, error) = each(("level 108", no_newline), ("  ", ""))
+  with_exercise(samples.still_lake(), () => {
+    expect pipe("{token}\nfault 1 power\n{last}") == "ok\nok\n{error}"
+    expect status_line("gate 1:").ends_with("fault power")
+    expect status_line("time ").contains("lake 106.000 m")
+    expect answer_to("debrief")
+      == ["0.0 instructor fault 1 power", "0.0 alarm gate 1 power on", still_summary]
+  })
+}
+
+test "the error for a line with no newline comes after an advance's reply" with scenarios {
+  with_exercise(samples.still_lake(), () => {
+    expect pipe("{token}\nadvance 3600\ninflow 5")
+      == "ok\nclock 3600.0 s, paused, speed 1\nok\n{no_newline}"
+    expect status_line("time ").contains("inflow 0.0 m3/s")
+  })
+}
+
+test "a token with no newline gets no reply" with scenarios {
+  with_console(() => { expect pipe(each(token, "guess")) == "" })
 }

@@ -14,6 +14,7 @@ HOST, PORT = "127.0.0.1", int(os.environ["PORT"])
 TOKEN = os.urandom(16).hex()
 SAMPLE = pathlib.Path(__file__).resolve().parent.parent / "scenarios" / "flood.json"
 NOT_A_COMMAND = "error: that isn't a command; try `help`"
+NO_NEWLINE = "error: that line has no newline, so it wasn't run"
 
 
 @contextlib.contextmanager
@@ -72,8 +73,16 @@ def a_pause_is_seen_behind_a_megabyte_of_blank_lines():
         assert rest == ["ok", *[NOT_A_COMMAND] * 250_000, "ok"]
 
 
+def a_last_line_with_no_newline_gets_an_error():
+    with held_sample():
+        before = pipe("status\n")
+        assert pipe("level 108") == [NO_NEWLINE] and pipe("  ") == [] and pipe("status\n") == before
+        assert pipe("advance 86400\npause") == ["clock 86400.0 s, paused, speed 1", "ok", NO_NEWLINE]
+
+
 for check in [a_pause_behind_blank_lines_ends_an_advance, a_pause_behind_a_command_waits_its_turn,
-              a_pause_is_seen_behind_a_megabyte_of_blank_lines]:
+              a_pause_is_seen_behind_a_megabyte_of_blank_lines,
+              a_last_line_with_no_newline_gets_an_error]:
     began = time.monotonic()
     check()
     print(f"{check.__name__}: {time.monotonic() - began:.1f} s", flush=True)
