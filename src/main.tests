@@ -1289,3 +1289,39 @@ test "the error for a line with no newline comes after an advance's reply" with 
 test "a token with no newline gets no reply" with scenarios {
   with_console(() => { expect pipe(each(token, "guess")) == "" })
 }
+
+type Typed = blank | mistake | inflow(u8) | quit
+type Script = List<Typed> where it.size <= 12
+
+fn Typed.text(self) -> Text {
+  match self {
+    :blank => " \t"
+    :mistake => "open 1"
+    :inflow(flow) => "inflow {flow}"
+    :quit => "quit"
+  }
+}
+
+test "up to a quit, each command is carried out or gets an error, wherever the input ends" (
+  lines: Script,
+  last: Typed,
+  cut: u8,
+) with scenarios {
+  unfinished = copy last.text().first_bytes(cut)
+  var replies = "ok\n", carried_out = List<Text>()
+  for line in lines[..lines.find(:quit) else lines.size] {
+    if line is :inflow(flow) {
+      replies.add("ok\n")
+      carried_out.push("0.0 instructor inflow {flow}.0")
+    } else {
+      replies.add(not_a_command)
+    }
+  }
+
+  if not lines.has(:quit) and last is not :blank and cut > 0 { replies.add(no_newline) }
+
+  with_exercise(samples.still_lake(), () => {
+    expect pipe("{token}\n" + lines.map(line => "{line.text()}\n").join("") + unfinished) == replies
+    expect answer_to("debrief") == carried_out + [still_summary]
+  })
+}
