@@ -16,6 +16,7 @@ None.
 10. Changing the select timeout never starts or stops a gate, and adds or removes no event.
 11. Every master's new select gets the timeout that `status` shows.
 12. While the lake stays at the top of the dam, total outflow equals inflow.
+13. Once my token is accepted, each command that I send, up to a `quit`, is carried out or gets an error.
 
 ## Other rules
 - A master is a link address that the scenario lists, and its selection is tied to its connection. A reconnect keeps its events and cancels its selection. Anyone who can reach the port can use any listed address.

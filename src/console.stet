@@ -58,11 +58,24 @@ pub fn handle_connection(edit connection: listener.Connection, tokens: config.To
 
   connection.idle_timeout = forever  // An instructor may only watch for a long time.
   loop {
-    connection.mark_idle()
-    line = connection.read_line(max_line_size).utf8_lossy()
+    line = read_command_line(edit connection)
     if line.trim() == "quit" { return }
     reply = reply_to(edit connection, line.trim())
     connection.send("{reply}\n")
+  }
+}
+
+fn read_command_line(edit connection: listener.Connection) -> Text {
+  connection.mark_idle()
+  connection.read_line(max_line_size).utf8_lossy() catch :closed {
+    // What's left may have been cut short, as `level 108` is from `level 108.5`.
+    if not connection.buffered().utf8_lossy().is_blank() {
+      connection.send("error: that line has no newline, so it wasn't run\n")
+      connection.flush()
+      connection.mark_idle()
+    }
+
+    fail listener.EndReason.closed
   }
 }
 
