@@ -1290,6 +1290,22 @@ test "a token with no newline gets no reply" with scenarios {
   with_console(() => { expect pipe(each(token, "guess")) == "" })
 }
 
+const too_long = "error: that line is too long\n"
+
+test "the commands behind a line that's too long are still carried out" with scenarios {
+  with_exercise(samples.still_lake(), () => {
+    input = "{"inflow 5".pad_end(1024)}\n{"inflow 6".pad_end(1025)}\nlevel 105\n"
+    expect pipe("{token}\n{input}") == "ok\nok\n{too_long}ok\n"
+    expect status_line("time ").contains("lake 105.000 m, inflow 5.0 m3/s")
+  })
+}
+
+test "a guess that's too long closes the console" with scenarios {
+  with_console(() => {
+    expect pipe("{"x".repeat(1025)}\n{token}\nstatus\n") == too_long
+  })
+}
+
 type Typed = blank | mistake | inflow(u8) | quit
 type Script = List<Typed> where it.size <= 12
 

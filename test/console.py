@@ -15,6 +15,7 @@ TOKEN = os.urandom(16).hex()
 SAMPLE = pathlib.Path(__file__).resolve().parent.parent / "scenarios" / "flood.json"
 NOT_A_COMMAND = "error: that isn't a command; try `help`"
 NO_NEWLINE = "error: that line has no newline, so it wasn't run"
+TOO_LONG = "error: that line is too long"
 
 
 @contextlib.contextmanager
@@ -80,9 +81,15 @@ def a_last_line_with_no_newline_gets_an_error():
         assert pipe("advance 86400\npause") == ["clock 86400.0 s, paused, speed 1", "ok", NO_NEWLINE]
 
 
+def a_vast_line_costs_only_its_own_reply():
+    with held_sample():
+        vast = "x" * (300 << 20)  # This is more than a connection may hold.
+        assert pipe(f"{vast}\ninflow 5\n{vast}") == [TOO_LONG, "ok", TOO_LONG]
+
+
 for check in [a_pause_behind_blank_lines_ends_an_advance, a_pause_behind_a_command_waits_its_turn,
               a_pause_is_seen_behind_a_megabyte_of_blank_lines,
-              a_last_line_with_no_newline_gets_an_error]:
+              a_last_line_with_no_newline_gets_an_error, a_vast_line_costs_only_its_own_reply]:
     began = time.monotonic()
     check()
     print(f"{check.__name__}: {time.monotonic() - began:.1f} s", flush=True)
