@@ -1306,13 +1306,14 @@ test "a guess that's too long closes the console" with scenarios {
   })
 }
 
-type Typed = blank | mistake | inflow(u8) | quit
+type Typed = blank | mistake | overlong | inflow(u8) | quit
 type Script = List<Typed> where it.size <= 12
 
 fn Typed.text(self) -> Text {
   match self {
     :blank => " \t"
     :mistake => "open 1"
+    :overlong => "inflow {"0".repeat(2000)}"
     :inflow(flow) => "inflow {flow}"
     :quit => "quit"
   }
@@ -1321,7 +1322,7 @@ fn Typed.text(self) -> Text {
 test "up to a quit, each command is carried out or gets an error, wherever the input ends" (
   lines: Script,
   last: Typed,
-  cut: u8,
+  cut: u16,
 ) with scenarios {
   unfinished = copy last.text().first_bytes(cut)
   var replies = "ok\n", carried_out = List<Text>()
@@ -1330,11 +1331,13 @@ test "up to a quit, each command is carried out or gets an error, wherever the i
       replies.add("ok\n")
       carried_out.push("0.0 instructor inflow {flow}.0")
     } else {
-      replies.add(not_a_command)
+      replies.add(if line is :overlong { too_long } else { not_a_command })
     }
   }
 
-  if not lines.has(:quit) and last is not :blank and cut > 0 { replies.add(no_newline) }
+  if not lines.has(:quit) and last is not :blank and cut > 0 {
+    replies.add(if unfinished.size > 1024 { too_long } else { no_newline })
+  }
 
   with_exercise(samples.still_lake(), () => {
     expect pipe("{token}\n" + lines.map(line => "{line.text()}\n").join("") + unfinished) == replies
