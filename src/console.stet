@@ -15,6 +15,7 @@ import ./scenario { Tenths, Timeout }
 import ./session { Session }
 
 const max_line_size = 1024
+const too_long = "error: that line is too long\n"
 
 const help = """
   status
@@ -65,18 +66,32 @@ pub fn handle_connection(edit connection: listener.Connection, tokens: config.To
   }
 }
 
+// Returns the next line that's fit to run. One that isn't gets its error here.
 fn read_command_line(edit connection: listener.Connection) -> Text {
-  connection.mark_idle()
-  connection.read_line(max_line_size).utf8_lossy() catch :closed {
-    // What's left may have been cut short, as `level 108` is from `level 108.5`.
-    if not connection.buffered().utf8_lossy().is_blank() {
-      connection.send("error: that line has no newline, so it wasn't run\n")
-      connection.flush()
-      connection.mark_idle()
-    }
+  loop {
+    connection.mark_idle()
+    return connection.read_line(max_line_size).utf8_lossy() catch reason {
+      if reason is :too_long {
+        refuse(edit connection, too_long)
+        connection.skip_line()
+        continue
+      }
 
-    fail listener.EndReason.closed
+      // What's left may have been cut short, as `level 108` is from `level 108.5`.
+      if reason is :closed and not connection.buffered().utf8_lossy().is_blank() {
+        refuse(edit connection, "error: that line has no newline, so it wasn't run\n")
+      }
+
+      fail reason
+    }
   }
+}
+
+// The error goes out whole, even if the connection ends next.
+fn refuse(edit connection: listener.Connection, error: Str) {
+  connection.send(error)
+  connection.flush()
+  connection.mark_idle()
 }
 
 fn reply_to(edit connection: listener.Connection, command: Str) -> Text {
@@ -199,7 +214,7 @@ fn master_line(master: Address, of: Session) -> Text {
 
 pub fn send_goodbye(socket: net.Conn, reason: listener.EndReason) {
   match reason {
-    :too_long => _ = Net.write(socket, "error: that line is too long\n")
+    :too_long => _ = Net.write(socket, too_long)
     :full => _ = Net.write(socket, "error: too many connections\n")
     :draining | :idle | :stopped(_) | :closed | :aborted => {}
   }

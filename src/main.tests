@@ -1268,7 +1268,12 @@ fn pipe(input: Str) -> Text {
 const no_newline = "error: that line has no newline, so it wasn't run\n"
 
 test "a last line with no newline isn't run, and gets an error unless it's blank" with scenarios {
-  (last, error) = each(("level 108", no_newline), ("  ", ""))
+  (last, error): (Text, Text) = each(
+    ("level 108", no_newline),
+    ("  ", ""),
+    ("q", no_newline),
+    ("{"x".repeat(2000)}\nx", too_long + no_newline),
+  )
   with_exercise(samples.still_lake(), () => {
     expect pipe("{token}\nfault 1 power\n{last}") == "ok\nok\n{error}"
     expect status_line("gate 1:").ends_with("fault power")
