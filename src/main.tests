@@ -1349,3 +1349,25 @@ test "up to a quit, each command is carried out or gets an error, wherever the i
     expect answer_to("debrief") == carried_out + [still_summary]
   })
 }
+
+// ## The sill
+
+test "a scenario with a flow in its first row is refused" with scenarios {
+  (good, bad) = each(
+    (`{"level_m":100,"flows_m3s":[0,0,0,0,0]},{"level_m":102,"flows_m3s":[0,55,68,68,68]},`, ""),
+    ("[0,0,0,0,0]", "[0,0,0,0,0.1]"),
+  )
+  file = json.encode(samples.still_lake()).replace(good, bad)
+  scenarios.run(main, autostart: false, files: [("dam.json", file)], () => {
+    result = run_command("--listen 127.0.0.1:8090 --scenario dam.json")
+    expect result.exit_code == 2
+    expect result.stderr.contains("the first row is the sill, so its flows must be 0")
+  })
+}
+
+test "above the sill, even a closed gate may pass water" with scenarios {
+  with_console(json.encode(samples.still_lake()).replace("[0,132,", "[1,132,"), () => {
+    instruct([token, "level 110"])
+    expect gauge(4) == 10
+  })
+}
