@@ -33,6 +33,9 @@ pub fn Rating.covers(self, level: Meters) -> Bool { @lowest_level() <= level <= 
 pub fn Rating.flow(self, level: Meters, percent_open: F64) -> F64 {
   require @covers(level), 0.0 <= percent_open <= 100.0
 
+  // An empty lake has no water to pass.
+  claim if level == @lowest_level() { result == 0.0 }
+
   above = max(@rows.partition_point(row => row.level_m < level), 1)
   lower = @rows[above - 1]
   upper = @rows[above]
