@@ -15,7 +15,7 @@
 9. Every order that a gate took is in the debrief exactly once, under its master, or is counted as dropped.
 10. Changing the select timeout never starts or stops a gate, and adds or removes no event.
 11. Every master's new select gets the timeout that `status` shows.
-12. While the lake stays at the top of the dam, total outflow equals inflow.
+12. While the lake stays at the top of the dam, total outflow equals inflow. At the sill, no gate passes water.
 13. Once my token is accepted, each command that I send, up to a `quit`, is carried out or gets an error.
 
 ## Other rules

@@ -13,9 +13,12 @@ pub data Rating is Json { open_percent: List<F64>, rows: List<Row> }
     rows.size >= 2 and is_rising(rows.map(row => F64(row.level_m))),
     "needs two or more rows, with rising levels",
     rows.all(row => row.flows_m3s.size == open_percent.size),
-    "each row needs one flow for each entry of open_percent"
+    "each row needs one flow for each entry of open_percent",
+    rows[0].flows_m3s.all(flow => flow == 0.0), "the first row is the sill, so its flows must be 0"
 
 fn is_rising(values: [F64]) -> Bool {
+  claim result == every i in 1..values.size { values[i - 1] < values[i] }
+
   for i in 1..values.size {
     if not (values[i - 1] < values[i]) { return false }
   }
@@ -56,6 +59,12 @@ fn Rating.flow_in_row(self, row: Row, percent_open: F64) -> F64 {
 }
 
 fn interpolate(x: F64, from: (F64, F64), to: (F64, F64)) -> F64 {
+  // Rounding can't turn no flow into some.
+  spec is_between = -1e6 <= from.0 <= x <= to.0 <= 1e6 and from.0 < to.0
+  claim if is_between and from.1 == 0.0 and to.1 == 0.0 { result == 0.0 }
+  claim if is_between and from.1.abs() <= 1e6 and to.1.abs() <= 1e6 { result.abs() <= 1e7 }
+  claim if is_between and x == from.0 and from.1 == 0.0 and to.1.abs() <= 1e7 { result == 0.0 }
+
   share = (x - from.0) / (to.0 - from.0)
   from.1 * (1.0 - share) + to.1 * share
 }
