@@ -11,7 +11,7 @@ import ./exercise_clock { Seconds, Speed }
 import ./gate { Fault, Opening }
 import ./hex
 import ./instruction { Instruction }
-import ./link { Frame }
+import ./link { Address, Frame }
 import ./master { Master }
 import ./rig { Rig }
 import ./samples
@@ -1369,5 +1369,51 @@ test "above the sill, even a closed gate may pass water" with scenarios {
   with_console(json.encode(samples.still_lake()).replace("[0,132,", "[1,132,"), () => {
     instruct([token, "level 110"])
     expect gauge(4) == 10
+  })
+}
+
+// ## Any pair of addresses
+
+type FirstMessage = link_reset | link_status | poll | select
+
+fn with_only_master(master: Master, scene: fn()) {
+  dnp3 = Dnp3 { outstation: master.outstation, masters: [master.address] }
+  with_exercise(Scenario { ..samples.still_lake(), dnp3 }, scene)
+}
+
+fn expect_link_reply(master: Master, control: u8, answer: u8) {
+  request = Frame { control, destination: master.outstation, source: master.address }
+  reply = Frame { control: answer, destination: master.address, source: master.outstation }
+  expect send(master.connection, request.encode()) == reply.encode()
+}
+
+// Checks that the master is answered, and can then open gate 1 halfway.
+fn expect_to_be_served(master: Master, first: FirstMessage) {
+  with_only_master(master, () => {
+    match first {
+      :link_reset => expect_link_reply(master, 0xc0, 0x00)
+      :link_status => expect_link_reply(master, 0xc9, 0x0b)
+      :poll => { expect master.ask("c0 {poll}") == "c0 81 80 00" }
+      :select => {}
+    }
+
+    for header in ["c1 03", "c2 04"] {
+      expect status_of(header, "29 02 17 01 00 f4 01", master) == "00"
+    }
+  })
+}
+
+// In a frame, these addresses are 21 12 a4 42, just where a STUN message has those bytes.
+fn stun_lookalike() -> Master { Master { address: 17060, outstation: 4641 } }
+
+test "master 17060 can talk to outstation 4641" with scenarios {
+  expect_to_be_served(stun_lookalike(), each(FirstMessage.all))
+}
+
+test "a master's poll behind an HTTP request gets no reply" with scenarios {
+  master = stun_lookalike()
+  with_only_master(master, () => {
+    expect master.send(concat(["GET / HTTP/1.1\r\n\r\n", master.frames("c0 {poll}")[0]]))
+      == "closed"
   })
 }

@@ -4,11 +4,11 @@ import ./hex
 import ./link { Frame }
 import ./transport { Reassembler, Segmenter }
 
-pub data Master { connection: Text = "a", address: u16 = 1 }
+pub data Master { connection: Text = "a", address: u16 = 1, outstation: u16 = 10 }
 
 pub fn Master.frames(self, request: Str) -> List<List<u8>> {
   Segmenter().split(hex.bytes(request)).map(payload => {
-    Frame { control: 0xc4, destination: 10, source: @address, payload }.encode()
+    Frame { control: 0xc4, destination: @outstation, source: @address, payload }.encode()
   })
 }
 
@@ -26,7 +26,7 @@ pub fn Master.send(self, wire: [u8]) -> Text {
   var reassembler = Reassembler(), responses = List<Text>(), at = 0
   while at < input.size {
     :frame(frame, size) = link.scan(input[at..]) else panic("the server sent a bad frame")
-    expect frame.control == 0x44 and frame.destination == @address and frame.source == 10
+    expect frame.control == 0x44 and frame.destination == @address and frame.source == @outstation
     if reassembler.receive(frame.payload) is some(fragment) { responses.push(hex.text(fragment)) }
     at += size
   }
