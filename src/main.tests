@@ -1417,3 +1417,47 @@ test "a master's poll behind an HTTP request gets no reply" with scenarios {
       == "closed"
   })
 }
+
+// How a connection begins in the protocols that a web page can make a browser speak.
+table Foreign | start: Str {
+  http        | "47 45 54 20 2f 20 48 54 54 50 2f 31 2e 31 0d 0a 0d 0a"
+  tls         | "16 03 01 02 00 01 00 01 fc 03 03"
+  stun        | "00 01 00 00 21 12 a4 42 00 00 00 00 00 00 00 00 00 00 00 00"
+}
+
+type Addresses = drawn(outstation: Address, master: Address) | like(Foreign)
+
+// Addresses that are like another protocol have its bytes at their own place in a frame.
+fn Addresses.master(self) -> Master {
+  match self {
+    :drawn(outstation, address) => Master { outstation, address }
+    :like(protocol) => {
+      var input = cursor.new(hex.bytes(protocol.start)[4..])
+      Master { outstation: input.le16(), address: input.le16() }
+    }
+  }
+}
+
+test "a listed master is served, whatever the addresses and however it begins" (
+  addresses: Addresses,
+  first: FirstMessage,
+) with scenarios {
+  master = addresses.master()
+  if master.address != master.outstation { expect_to_be_served(master, first) }
+}
+
+type Preamble = noise(u8, List<u8>) | foreign(Foreign)
+
+test "a connection that doesn't begin with 05 64 gets no reply, whatever follows" (
+  preamble: Preamble,
+) with scenarios {
+  start: List<u8> = match preamble {
+    :noise(first, rest) => [first] + rest
+    :foreign(protocol) => hex.bytes(protocol.start)
+  }
+
+  if start.starts_with([0x05, 0x64]) { return }
+  with_server(() => {
+    expect Master {}.send(start + Master {}.frames("c0 {poll}")[0]) == "closed"
+  })
+}
