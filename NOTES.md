@@ -17,6 +17,7 @@
 11. Every master's new select gets the timeout that `status` shows.
 12. While the lake stays at the top of the dam, total outflow equals inflow. At the sill, no gate passes water.
 13. Once my token is accepted, each command that I send, up to a `quit`, is carried out or gets an error.
+14. Every master that an accepted scenario lists can talk to its outstation.
 
 ## Other rules
 - A master is a link address that the scenario lists, and its selection is tied to its connection. A reconnect keeps its events and cancels its selection. Anyone who can reach the port can use any listed address.

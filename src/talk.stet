@@ -15,6 +15,9 @@ pub const options: listener.Options = listener.Options {
   shutdown_timeout: 4s,
   files_per_connection: 0,
   limits: outstation.change_limits,
+  // The listener's test for a browser's protocols can take a frame's addresses for STUN.
+  // `handle_connection` keeps those protocols out, since none begins with 05 64.
+  http: true,
 }
 
 pub fn handle_connection(edit connection: listener.Connection, dnp3: Dnp3) {
