@@ -40,7 +40,7 @@
 - The exercise begins when the program starts, and moves in steps of 100 ms of exercise time, at any speed. If the machine falls more than a real second behind, the exercise waits for it. Script entries with the same time go in the file's order. Each gives the events that it would at the console, however soon it's undone.
 - After a resume or a change of speed, the next step comes a whole step later, and nothing is caught up. A `resume` or a `speed` that changes nothing doesn't disturb the clock.
 - On the console that's advancing, a `pause` waits its turn behind any line that isn't blank, even a mistake. A line of Unicode spaces, such as no-break ones, is blank too.
-- A console line of more than 1,024 bytes gets `error: that line is too long` and no other reply, even if it's blank or has no newline. The console carries on from the next line, unless the token hasn't been accepted yet.
+- A console line of more than 1,024 bytes gets `error: that line is too long` and no other reply, even if it's blank. So does one that passes 1,025 bytes with no newline. The console carries on from the next line, unless the token hasn't been accepted yet.
 - An advance goes on if its console is closed, and `speed` doesn't end it. Its reply shows the clock paused where it ended, even if another console has resumed since.
 - A script's `pause` holds even if there's no console to resume from.
 - In the debrief, an invalid control has its reply's status like any other, so it's NO_SELECT in an operate. A jammed gate's order is a SUCCESS. An instruction that changes nothing still has a line. A direct operate that asks for no reply (function 6) has none.

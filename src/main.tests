@@ -1272,6 +1272,8 @@ test "a last line with no newline isn't run, and gets an error unless it's blank
     ("level 108", no_newline),
     ("  ", ""),
     ("q", no_newline),
+    ("x".repeat(1025), no_newline),
+    ("x".repeat(1026), too_long),
     ("{"x".repeat(2000)}\nx", too_long + no_newline),
   )
   with_exercise(samples.still_lake(), () => {
@@ -1341,7 +1343,8 @@ test "up to a quit, each command is carried out or gets an error, wherever the i
   }
 
   if not lines.has(:quit) and last is not :blank and cut > 0 {
-    replies.add(if unfinished.size > 1024 { too_long } else { no_newline })
+    // Until a line ends, its 1,025th byte could be the CR of a CR LF.
+    replies.add(if unfinished.size > 1025 { too_long } else { no_newline })
   }
 
   with_exercise(samples.still_lake(), () => {

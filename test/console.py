@@ -79,6 +79,7 @@ def a_last_line_with_no_newline_gets_an_error():
         before = pipe("status\n")
         assert pipe("level 108") == [NO_NEWLINE] and pipe("  ") == [] and pipe("status\n") == before
         assert pipe("advance 86400\npause") == ["clock 86400.0 s, paused, speed 1", "ok", NO_NEWLINE]
+        assert pipe("advance 86400\n\n  ") == ["clock 172800.0 s, paused, speed 1", "ok", NOT_A_COMMAND]
 
 
 def a_vast_line_costs_only_its_own_reply():
