@@ -1,6 +1,7 @@
 // Compares polls of mixed classes and kinds with a plain model, so that events are confirmed from
 // the middle of a queue. It was written from README.md and NOTES.md, and works on fragments' bytes.
 import ./hex
+import ./requests
 import ./rig { Rig, Who }
 
 // ## Events and polls
@@ -181,11 +182,8 @@ fn World.change(edit self, who: Who, source: Source) {
       @rig.station.follow(if is_on { :fault(2, :power) } else { :repair(2, :power) }, @rig.time)
     :inflow => @rig.station.follow(:inflow(if is_on { 10.0 } else { 0.0 }), @rig.time)
     :motion => for function in ["03", "04"] {
-      button = if is_on { "00" } else { "02" }
-      @readers[Int(who)].command(
-        edit @rig,
-        "{function} 0c 01 17 01 {button} 01 01" + " 00".repeat(9),
-      )
+      control = requests.press(1, if is_on { :open } else { :stop })
+      @readers[Int(who)].command(edit @rig, "{function} {control} 00")
     }
   }
 

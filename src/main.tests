@@ -13,6 +13,10 @@ import ./hex
 import ./instruction { Instruction }
 import ./link { Address, Frame }
 import ./master { Master }
+import ./requests {
+  clear_restart, gate_1_to_5, gate_1_to_50, gate_2_to_10, gate_2_to_50, poll, press, read_opening,
+  set_gate,
+}
 import ./rig { Rig }
 import ./samples
 import ./scenario { Action, Cue, Tenths, Timeout }
@@ -81,8 +85,6 @@ test "a mistake in the scenario is named, and the server doesn't start" with sce
   })
 }
 
-const clear_restart = "02 50 01 00 07 07 00"
-
 test "each master has its own session, which outlasts its connection" with scenarios {
   with_server(() => {
     expect Master {}.ask("c0 {clear_restart}") == "c0 81 00 00"
@@ -108,7 +110,7 @@ test "an older connection is refused even if its first bytes were held up" with 
     expect send("older", []) == []
     newer = Master { connection: "newer" }
     expect newer.ask("c0 15") == "c0 81 80 00"
-    expect Master { connection: "older" }.ask("c0 03 {open_a_little} 00") == "closed"
+    expect Master { connection: "older" }.ask("c0 03 {gate_1_to_5} 00") == "closed"
     expect newer.ask("c1 15") == "c1 81 80 00"
   })
 }
@@ -168,9 +170,6 @@ test "segments aren't joined across masters or connections" with scenarios {
   })
 }
 
-// Polls for binary events without their times.
-const poll = "01 02 01 06"
-
 test "events wait for each master, across reconnects, until it confirms them" with scenarios {
   script = `
     { "at_seconds": 5, "action": "fault 1 power" },
@@ -194,18 +193,14 @@ test "events wait for each master, across reconnects, until it confirms them" wi
   })
 }
 
-// Sends the first gate to 5%. It lacks its last byte, which is the status.
-const open_a_little = "29 02 17 01 00 32 00"
-const read_opening = "01 1e 04 00 03 03"
-
 test "a gate obeys the master that selected it, in real time" with scenarios {
   with_server(() => {
     trainee = Master {}
     other = Master { connection: "b", address: 2 }
-    expect trainee.ask("c0 03 {open_a_little} 00").ends_with("{open_a_little} 00")
-    expect other.ask("c1 04 {open_a_little} 00").ends_with("{open_a_little} 02")
+    expect trainee.ask("c0 03 {gate_1_to_5} 00").ends_with("{gate_1_to_5} 00")
+    expect other.ask("c1 04 {gate_1_to_5} 00").ends_with("{gate_1_to_5} 02")
     expect other.ask("c2 {read_opening}") == "c2 81 80 00 1e 04 01 03 00 03 00 00 00"
-    expect trainee.ask("c1 04 {open_a_little} 00") == "c1 81 80 00 {open_a_little} 00"
+    expect trainee.ask("c1 04 {gate_1_to_5} 00") == "c1 81 80 00 {gate_1_to_5} 00"
 
     wait(4s)
     expect other.ask("c3 {poll}") == "e3 81 88 00 02 01 28 02 00 02 00 81 04 00 01"
@@ -217,31 +212,31 @@ test "a gate obeys the master that selected it, in real time" with scenarios {
 
 test "setting the clock back doesn't keep a selection alive" with scenarios {
   with_server(() => {
-    _ = Master {}.ask("c0 03 {open_a_little} 00")
+    _ = Master {}.ask("c0 03 {gate_1_to_5} 00")
     move_clock(-1h)
     wait(10s)
-    expect Master {}.ask("c1 04 {open_a_little} 00") == "c1 81 80 00 {open_a_little} 01"
+    expect Master {}.ask("c1 04 {gate_1_to_5} 00") == "c1 81 80 00 {gate_1_to_5} 01"
   })
 }
 
 test "a damaged operate does nothing, and its retransmission works" with scenarios {
   with_server(() => {
-    _ = Master {}.ask("c0 03 {open_a_little} 00")
-    var damaged = copy Master {}.frames("c1 04 {open_a_little} 00")[0]
+    _ = Master {}.ask("c0 03 {gate_1_to_5} 00")
+    var damaged = copy Master {}.frames("c1 04 {gate_1_to_5} 00")[0]
     damaged[18] ^= 0x40
     expect Master {}.send(damaged) == ""
-    expect Master {}.ask("c1 04 {open_a_little} 00") == "c1 81 80 00 {open_a_little} 00"
+    expect Master {}.ask("c1 04 {gate_1_to_5} 00") == "c1 81 80 00 {gate_1_to_5} 00"
   })
 }
 
 test "when three connections operate at once, only the one that selected succeeds" with scenarios {
   with_server(() => {
     masters = [Master { connection: "old" }, Master {}, Master { connection: "b", address: 2 }]
-    for master in masters[..2] { _ = master.ask("c0 03 {open_a_little} 00") }
+    for master in masters[..2] { _ = master.ask("c0 03 {gate_1_to_5} 00") }
 
-    replies = simulate(only: [], () => tasks.map(masters, it => it.ask("c1 04 {open_a_little} 00")))
+    replies = simulate(only: [], () => tasks.map(masters, it => it.ask("c1 04 {gate_1_to_5} 00")))
     expect replies[0] == "closed"
-    expect replies[1].ends_with("{open_a_little} 00") and replies[2].ends_with("{open_a_little} 02")
+    expect replies[1].ends_with("{gate_1_to_5} 00") and replies[2].ends_with("{gate_1_to_5} 02")
   })
 }
 
@@ -346,8 +341,8 @@ test "even the briefest fault reaches the trainee as events" with scenarios {
 test "the status shows what the instructor and the trainee have done" with scenarios {
   with_console(() => {
     expect type_line("{token}\r\nlevel 106\ninflow 12.5\nfault 2 jam") == "ok\n".repeat(4)
-    _ = Master {}.ask("c0 03 {open_a_little} 00")
-    _ = Master {}.ask("c1 04 {open_a_little} 00")
+    _ = Master {}.ask("c0 03 {gate_1_to_5} 00")
+    _ = Master {}.ask("c1 04 {gate_1_to_5} 00")
     expect type_line("status").contains("moving to 5.0%")
     wait(10s)
 
@@ -390,9 +385,9 @@ test "events have the machine's time, from an instruction, an operate or a step"
     instructed = Clock.now()
     _ = type_line("{token}\nfault 2 power")
     wait(3s)
-    _ = Master {}.ask("c0 03 {open_a_little} 00")
+    _ = Master {}.ask("c0 03 {gate_1_to_5} 00")
     operated = Clock.now()
-    _ = Master {}.ask("c1 04 {open_a_little} 00")
+    _ = Master {}.ask("c1 04 {gate_1_to_5} 00")
     wait(10s)
 
     // The gate begins to open, leaves its sill and stops.
@@ -411,8 +406,8 @@ test "if the machine stalls, a gate only makes up about a second of its travel" 
   // the ten of the last second and the one that's due, as well as one on either side.
   (stall, opening) = each((500ms, 8), (4s, 14))
   with_server(() => {
-    _ = Master {}.ask("c0 03 {open_a_little} 00")
-    _ = Master {}.ask("c1 04 {open_a_little} 00")
+    _ = Master {}.ask("c0 03 {gate_1_to_5} 00")
+    _ = Master {}.ask("c1 04 {gate_1_to_5} 00")
     main_host().pause(stall)
     wait(stall + 150ms)
     expect hex.bytes(Master {}.ask("c2 {read_opening}")).le16(11) == u16(opening)
@@ -461,11 +456,6 @@ fn with_calm_dam(queue_size: Int = 1000, scene: fn()) {
 
 fn second_master() -> Master { Master { connection: "b", address: 2 } }
 
-// These send gate 2 to 50% and to 60%, and stop it. Each lacks its status.
-const half_open = "29 02 17 01 01 f4 01"
-const more_open = "29 02 17 01 01 58 02"
-const stop = "0c 01 17 01 05 01 01 00 00 00 00 00 00 00 00"
-
 // Sends a select or an operate, checks that it's echoed, and returns its status.
 fn status_of(header: Str, control: Str, master: Master = Master {}) -> Text {
   reply = master.ask("{header} {control} 00")
@@ -480,9 +470,11 @@ fn status_line(start: Str) -> Text {
 fn is_gate_2_moving() -> Bool { status_line("gate 2:").contains("moving") }
 
 fn start_and_stop_gate_2() {
-  expect status_of("c3 03", half_open) == "00" and status_of("c4 04", half_open) == "00"
+  expect status_of("c3 03", gate_2_to_50) == "00" and status_of("c4 04", gate_2_to_50) == "00"
   wait(1s)
-  for header in ["c0 03", "c1 04"] { expect status_of(header, stop, second_master()) == "00" }
+  for header in ["c0 03", "c1 04"] {
+    expect status_of(header, press(2, :stop), second_master()) == "00"
+  }
 
   expect not is_gate_2_moving()
 }
@@ -493,11 +485,11 @@ test "a resent select and operate don't undo a stop, and new numbers do" with sc
     read_target = "c2 01 28 02 00 01 01"
     (target, queue) = (second_master().ask(read_target), status_line("master 1:"))
     for header in ["c3 03", "c4 04", "c3 03", "c4 04"] {
-      expect status_of(header, half_open) == "00" and not is_gate_2_moving()
+      expect status_of(header, gate_2_to_50) == "00" and not is_gate_2_moving()
     }
 
     expect second_master().ask(read_target) == target and status_line("master 1:") == queue
-    expect status_of("c5 03", half_open) == "00" and status_of("c6 04", half_open) == "00"
+    expect status_of("c5 03", gate_2_to_50) == "00" and status_of("c6 04", gate_2_to_50) == "00"
     expect status_line("gate 2:").ends_with("moving to 50.0%")
   })
 }
@@ -505,9 +497,9 @@ test "a resent select and operate don't undo a stop, and new numbers do" with sc
 test "a resent select selects nothing, and another operate ends the command" with scenarios {
   with_calm_dam(() => {
     start_and_stop_gate_2()
-    expect status_of("c3 03", half_open) == "00"
-    expect status_of("c4 04", more_open) == "02"
-    expect status_of("c4 04", half_open) == "02"
+    expect status_of("c3 03", gate_2_to_50) == "00"
+    expect status_of("c4 04", set_gate(2, 600)) == "02"
+    expect status_of("c4 04", gate_2_to_50) == "02"
     expect not is_gate_2_moving()
   })
 }
@@ -517,18 +509,18 @@ test "after a poll or a reconnect, the same select and operate are a new command
   with_calm_dam(() => {
     start_and_stop_gate_2()
     if does_poll { _ = Master {}.ask("c5 {poll}") } else { close("a") }
-    expect status_of("c3 03", half_open) == "00" and status_of("c4 04", half_open) == "00"
+    expect status_of("c3 03", gate_2_to_50) == "00" and status_of("c4 04", gate_2_to_50) == "00"
     expect status_line("gate 2:").ends_with("moving to 50.0%")
   })
 }
 
 test "a command that was refused is refused again when it's resent after a repair" with scenarios {
   with_calm_dam(() => {
-    expect status_of("c3 03", half_open) == "00"
+    expect status_of("c3 03", gate_2_to_50) == "00"
     instruct(["fault 2 local"])
-    expect status_of("c4 04", half_open) == "07"
+    expect status_of("c4 04", gate_2_to_50) == "07"
     instruct(["repair 2 local"])
-    expect status_of("c3 03", half_open) == "00" and status_of("c4 04", half_open) == "07"
+    expect status_of("c3 03", gate_2_to_50) == "00" and status_of("c4 04", gate_2_to_50) == "07"
     expect status_line("gate 2:") == "gate 2: 0.0% open, 0.0 m3/s"
   })
 }
@@ -631,7 +623,7 @@ test "the exercise runs at the speed that was set" with scenarios {
 test "a pause freezes the dam, a speed doesn't end it, and a resume makes up nothing"
     with scenarios {
   with_calm_dam(() => {
-    expect status_of("c3 03", half_open) == "00" and status_of("c4 04", half_open) == "00"
+    expect status_of("c3 03", gate_2_to_50) == "00" and status_of("c4 04", gate_2_to_50) == "00"
     instruct(["inflow 1000000", "pause", "pause", "speed 2"])
     (frozen, paused_at) = (type_line("status"), exercise_time())
     wait(1m)
@@ -734,7 +726,7 @@ test "others are answered during an advance, and can end it and begin their own"
   set_time_limit(120s)
   with_long_advance(() => {
     expect clock_line().ends_with("advancing, speed 1")
-    expect status_of("c3 03", half_open) == "00" and status_of("c4 04", half_open) == "00"
+    expect status_of("c3 03", gate_2_to_50) == "00" and status_of("c4 04", gate_2_to_50) == "00"
     expect type_line("resume\nadvance 1")
       == "error: an advance is under way; wait for it, or pause first\n".repeat(2)
 
@@ -837,23 +829,23 @@ test "the debrief keeps the latest 10,000 lines, and counts the rest" with scena
 
 const still_summary = "peak 106.000 m at 0.0 s, high 0.0 s, overtopping 0.0 s"
 
-// Presses the binary output with this index. It lacks its status.
-fn button(index: Int) -> Text { "0c 01 17 01 0{index} 01 01 00 00 00 00 00 00 00 00" }
-
 test "a gate that's ordered in a pause travels when time does, and a resent order has no line"
     with scenarios {
   with_exercise(samples.still_lake(), () => {
     third = Master { connection: "c", address: 3 }
     read_gate_2 = "c1 01 1e 04 00 05 05"
-    expect status_of("c3 03", half_open) == "00" and status_of("c4 04", half_open) == "00"
+    expect status_of("c3 03", gate_2_to_50) == "00" and status_of("c4 04", gate_2_to_50) == "00"
     wait(1s)
     expect third.ask("c0 01 01 02 00 0a 0a").ends_with("0a 00 81")
     expect hex.bytes(third.ask(read_gate_2)).le16(11) == 0
     _ = answer_to("advance 30")
     expect hex.bytes(third.ask(read_gate_2)).le16(11) == 150
 
-    for header in ["c0 03", "c1 04"] { expect status_of(header, stop, second_master()) == "00" }
-    expect status_of("c3 03", half_open) == "00" and status_of("c4 04", half_open) == "00"
+    for header in ["c0 03", "c1 04"] {
+      expect status_of(header, press(2, :stop), second_master()) == "00"
+    }
+
+    expect status_of("c3 03", gate_2_to_50) == "00" and status_of("c4 04", gate_2_to_50) == "00"
     _ = answer_to("advance 30")
     expect hex.bytes(third.ask(read_gate_2)).le16(11) == 150
     expect answer_to("debrief") == [
@@ -868,11 +860,12 @@ test "a selection expires in real time, whatever the exercise's clock does" with
   var exercise = samples.still_lake()
   exercise.dnp3.select_timeout_seconds = 2
   with_exercise(exercise, () => {
-    expect status_of("c0 03", button(0)) == "00"
+    expect status_of("c0 03", press(1, :open)) == "00"
     _ = answer_to("advance 10")
-    expect status_of("c1 04", button(0)) == "00" and status_of("c2 03", button(1)) == "00"
+    expect status_of("c1 04", press(1, :open)) == "00"
+      and status_of("c2 03", press(1, :close)) == "00"
     wait(3s)
-    expect status_of("c3 04", button(1)) == "01"
+    expect status_of("c3 04", press(1, :close)) == "01"
     expect answer_to("debrief") == [
       "10.0 master 1 operate gate 1 to 100.0% SUCCESS",
       "10.0 master 1 operate gate 1 to 0.0% TIMEOUT",
@@ -887,7 +880,7 @@ test "refused controls are in the debrief, but not a refused instruction or a cu
     expect type_line("fault 2 local\nfault 9 jam") == "ok\nerror: there's no such gate\n"
     _ = Master {}.ask("c0 03 29 02 17 03 00 64 00 00 01 c8 00 00 02 e9 03 00")
     for header in ["c0 04", "c1 05", "c2 06"] {
-      _ = second_master().ask("{header} 29 02 17 01 00 84 03 00")
+      _ = second_master().ask("{header} {set_gate(1, 900)} 00")
       _ = second_master().ask("{header} 29 02 17 02 00 84 03 00 01")
     }
 
@@ -905,7 +898,8 @@ test "refused controls are in the debrief, but not a refused instruction or a cu
 
 test "a script's pause ends an advance, and the entries beside it still run" with scenarios {
   with_exercise(still_lake_with_a_break(), () => {
-    expect status_of("c0 03", button(3)) == "00" and status_of("c1 04", button(3)) == "00"
+    expect status_of("c0 03", press(2, :open)) == "00"
+      and status_of("c1 04", press(2, :open)) == "00"
     expect answer_to("advance 500") == ["clock 20.0 s, paused, speed 5"]
     expect status_line("gate 2:").starts_with("gate 2: 10.0% open")
     expect answer_to("debrief") == [
@@ -978,9 +972,8 @@ type Lesson = List<(Deed, Gap, Way)> where it.size <= 12
 fn do_to_both(edit unpaced: Rig, deed: Deed) {
   given: Instruction = match deed {
     :order(opening) => {
-      control = "29 02 17 01 01 {hex.text(u16(opening).le_bytes())} 00"
       for function in ["03", "04"] {
-        request = unpaced.new_request(:first, "{function} {control}")
+        request = unpaced.new_request(:first, "{function} {set_gate(2, opening)} 00")
         expect Master {}.ask(hex.text(request)) == hex.text(unpaced.send(:first, request))
       }
 
@@ -1043,7 +1036,7 @@ test "when two masters and an instructor act at once, each order has one line" w
         () => tasks.map(
           masters,
           master => for header in ["c3 03", "c4 04", "c4 04"] {
-            expect status_of(header, half_open, master) == "00"
+            expect status_of(header, gate_2_to_50, master) == "00"
           },
         ),
       ),
@@ -1092,7 +1085,7 @@ test "a timeout changes only its own line of the status" with scenarios {
 }
 
 test "every master's new select gets a longer timeout" with scenarios {
-  orders = [(Master {}, "29 02 17 01 00 f4 01"), (second_master(), "29 02 17 01 01 64 00")]
+  orders = [(Master {}, gate_1_to_50), (second_master(), gate_2_to_10)]
   with_select_timeout(2, () => {
     instruct(["timeout 60"])
     for (master, control) in orders { expect status_of("c0 03", control, master) == "00" }
@@ -1109,14 +1102,14 @@ test "every master's new select gets a longer timeout" with scenarios {
 // Selects gate 1's open button, and returns its operate's status. Times count from the select.
 fn open_gate_1(commands: [(Duration, Str)], operate_at: Duration) -> Text {
   selected = Clock.monotonic()
-  expect status_of("c0 03", button(0)) == "00"
+  expect status_of("c0 03", press(1, :open)) == "00"
   for (at, command) in commands {
     wait(selected + at - Clock.monotonic())
     instruct([command])
   }
 
   wait(selected + operate_at - Clock.monotonic())
-  status_of("c1 04", button(0))
+  status_of("c1 04", press(1, :open))
 }
 
 fn expect_gate_1_to_stay_closed() {
@@ -1152,9 +1145,9 @@ test "each timeout has a line in the debrief, even if it's the same" with scenar
     expect type_line("advance 12.5\ntimeout 1\ntimeout 1").lines()
       == ["clock 12.5 s, paused, speed 1", "ok", "ok", "ok"]
     third = Master { connection: "c", address: 3 }
-    expect status_of("c0 03", button(3), third) == "00"
+    expect status_of("c0 03", press(2, :open), third) == "00"
     wait(2s)
-    expect status_of("c1 04", button(3), third) == "01"
+    expect status_of("c1 04", press(2, :open), third) == "01"
     expect answer_to("debrief") == [
       "12.5 instructor timeout 1.0",
       "12.5 instructor timeout 1.0",
@@ -1203,13 +1196,13 @@ test "masters that select just as the timeout changes get the new one, in any or
       () => tasks.all(
         () => instruct([command]),
         () => tasks.map(masters, master => {
-          expect status_of("c0 03", half_open, master) == "00"
+          expect status_of("c0 03", gate_2_to_50, master) == "00"
         }),
       ),
     )
 
     wait(3s)
-    for master in masters { expect status_of("c1 04", half_open, master) == status }
+    for master in masters { expect status_of("c1 04", gate_2_to_50, master) == status }
   })
 }
 
@@ -1400,9 +1393,7 @@ fn expect_to_be_served(master: Master, first: FirstMessage) {
       :select => {}
     }
 
-    for header in ["c1 03", "c2 04"] {
-      expect status_of(header, "29 02 17 01 00 f4 01", master) == "00"
-    }
+    for header in ["c1 03", "c2 04"] { expect status_of(header, gate_1_to_50, master) == "00" }
   })
 }
 

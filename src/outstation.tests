@@ -1,5 +1,6 @@
 import ./gate
 import ./hex
+import ./requests { gate_1_to_50, gate_2_to_50 }
 import ./rig { Rig, Who }
 import ./samples
 
@@ -112,11 +113,9 @@ fn ask(edit rig: Rig, who: Who, request: Str) -> Text {
 test "if an operate's own event is lost, each master's next response says so" {
   // The other gate's "opening" contact fills class 2.
   var rig = Rig(queue_size: 1)
-  for header in ["c0 03", "c1 04"] {
-    _ = ask(edit rig, :second, "{header} 29 02 17 01 01 f4 01 00")
-  }
+  for header in ["c0 03", "c1 04"] { _ = ask(edit rig, :second, "{header} {gate_2_to_50} 00") }
 
-  control = "29 02 17 01 00 f4 01 00"
+  control = "{gate_1_to_50} 00"
   expect ask(edit rig, :first, "c0 03 {control}") == "c0 81 84 00 {control}"
   expect ask(edit rig, :first, "c1 04 {control}") == "c1 81 84 00 {control}"
   expect ask(edit rig, :first, "c1 04 {control}") == "c1 81 84 08 {control}"

@@ -1,6 +1,7 @@
 import ./hex
 import ./samples
 import ./points { Point }
+import ./requests { gate_1_to_50, gate_2_to_10, gate_2_to_50, poll, set_gate }
 import ./scenario { GateSetup }
 
 type Bench {
@@ -20,7 +21,7 @@ test "a restart is indicated until the master clears it" {
   expect bench.ask("c0 15 3c 02 06") == "c0 81 80 00"
   expect bench.ask("c1 02 50 01 00 07 07 01") == "c1 81 80 04"
   expect bench.ask("c2 02 50 01 00 04 04 00") == "c2 81 80 04"
-  expect bench.ask("c3 02 50 01 00 07 07 00") == "c3 81 00 00"
+  expect bench.ask("c3 {requests.clear_restart}") == "c3 81 00 00"
 }
 
 test "what's left out is refused: restarts, unsolicited responses, authentication and the time" {
@@ -68,9 +69,6 @@ test "another request, or a new connection, ends a long response" {
 
 // ## Events
 
-// Polls for binary events without their times.
-const poll = "01 02 01 06"
-
 fn Bench.raise_alarm(edit self, index: u16) {
   point = Point { kind: :binary_input, index, value: 1 }
   @session.record([Change { class: :one, point, time: Moment.epoch() }])
@@ -112,14 +110,11 @@ test "an overflow just before a confirmation is reported, even with no events le
 
 // ## Select before operate
 
-// Sends the first gate to 50%. It lacks its last byte, which is the status.
-const half_open = "29 02 17 01 00 f4 01"
-
 fn Bench.targets(self) -> List<Int> { @plant.gates.map(it => Int(it.target_opening())) }
 
 fn bench_with_selection() -> Bench {
   var bench = Bench {}
-  expect bench.ask("cf 03 {half_open} 00") == "cf 81 80 00 {half_open} 00"
+  expect bench.ask("cf 03 {gate_1_to_50} 00") == "cf 81 80 00 {gate_1_to_50} 00"
   expect bench.targets() == [0, 0]
   bench
 }
@@ -128,21 +123,21 @@ test "a matching operate moves the gate, until the moment that the selection exp
   var bench = bench_with_selection()
   (delay, status, target) = each((0s, "00", 500), (10s - 1us, "00", 500), (10s, "01", 0))
   bench.now += delay
-  expect bench.ask("c0 04 {half_open} 00") == "c0 81 80 00 {half_open} {status}"
+  expect bench.ask("c0 04 {gate_1_to_50} 00") == "c0 81 80 00 {gate_1_to_50} {status}"
   expect bench.targets() == [target, 0]
 }
 
 test "an operate with another gate, value, form or sequence number cancels the selection" {
   var bench = bench_with_selection()
-  (control, objects) = each(
-    ("c0", "29 02 17 01 01 f4 01"),
-    ("c0", "29 02 17 01 00 f5 01"),
+  (control, objects): (Text, Text) = each(
+    ("c0", gate_2_to_50),
+    ("c0", set_gate(1, 501)),
     ("c0", "29 02 28 01 00 00 00 f4 01"),
-    ("c1", half_open),
-    ("cf", half_open),
+    ("c1", gate_1_to_50),
+    ("cf", gate_1_to_50),
   )
   expect bench.ask("{control} 04 {objects} 00") == "{control} 81 80 00 {objects} 02"
-  expect bench.ask("c0 04 {half_open} 00") == "c0 81 80 00 {half_open} 02"
+  expect bench.ask("c0 04 {gate_1_to_50} 00") == "c0 81 80 00 {gate_1_to_50} 02"
   expect bench.targets() == [0, 0]
 }
 
@@ -150,48 +145,48 @@ test "any other request, or a new connection, cancels the selection" {
   var bench = bench_with_selection()
   between = each("cf {poll}", "cf 06", "cf 03 29", "")
   if between == "" { expect bench.session.attach(1) } else { _ = bench.ask(between) }
-  expect bench.ask("c0 04 {half_open} 00") == "c0 81 80 00 {half_open} 02"
+  expect bench.ask("c0 04 {gate_1_to_50} 00") == "c0 81 80 00 {gate_1_to_50} 02"
   expect bench.targets() == [0, 0]
 }
 
 test "a repeated select doesn't make the selection last longer" {
   var bench = bench_with_selection()
   bench.now += 6s
-  expect bench.ask("cf 03 {half_open} 00") == "cf 81 80 00 {half_open} 00"
+  expect bench.ask("cf 03 {gate_1_to_50} 00") == "cf 81 80 00 {gate_1_to_50} 00"
   bench.now += 6s
-  expect bench.ask("c0 04 {half_open} 00") == "c0 81 80 00 {half_open} 01"
+  expect bench.ask("c0 04 {gate_1_to_50} 00") == "c0 81 80 00 {gate_1_to_50} 01"
 }
 
 test "the same select on a new connection is a new selection" {
   var bench = bench_with_selection()
   expect bench.session.attach(1)
-  _ = bench.ask("cf 03 {half_open} 00")
-  expect bench.ask("c0 04 {half_open} 00") == "c0 81 80 00 {half_open} 00"
+  _ = bench.ask("cf 03 {gate_1_to_50} 00")
+  expect bench.ask("c0 04 {gate_1_to_50} 00") == "c0 81 80 00 {gate_1_to_50} 00"
 }
 
 test "a repeated operate gets its first answer, and doesn't restart a gate that has been stopped" {
   var bench = bench_with_selection()
-  answer = bench.ask("c0 04 {half_open} 00")
+  answer = bench.ask("c0 04 {gate_1_to_50} 00")
   bench.plant.order(0, :stop)
   if each(true, false) { expect bench.session.attach(1) }
-  expect bench.ask("c0 04 {half_open} 00") == answer
+  expect bench.ask("c0 04 {gate_1_to_50} 00") == answer
 
   // Nor does it after another request, when it's no longer known as a repeat.
   _ = bench.ask("c1 {poll}")
-  expect bench.ask("c0 04 {half_open} 00") == "c0 81 80 00 {half_open} 02"
+  expect bench.ask("c0 04 {gate_1_to_50} 00") == "c0 81 80 00 {gate_1_to_50} 02"
   expect bench.targets() == [0, 0]
 }
 
 test "a direct operate never moves a gate, even one that's selected" {
   var bench = bench_with_selection()
-  (function, answer) = each(("05", "c0 81 80 00 {half_open} 04"), ("06", ""))
-  expect bench.ask("c0 {function} {half_open} 00") == answer
+  (function, answer) = each(("05", "c0 81 80 00 {gate_1_to_50} 04"), ("06", ""))
+  expect bench.ask("c0 {function} {gate_1_to_50} 00") == answer
   expect bench.targets() == [0, 0]
 }
 
 test "nothing is selected unless every control is accepted" {
   var bench = Bench {}
-  both = "{half_open} 00 29 02 17 01 01 64 00"
+  both = "{gate_1_to_50} 00 {gate_2_to_10}"
   bench.plant.follow(:fault(2, :local))
   expect bench.ask("c0 03 {both} 00") == "c0 81 80 00 {both} 07"
   bench.plant.follow(:repair(2, :local))
@@ -201,7 +196,7 @@ test "nothing is selected unless every control is accepted" {
 
 test "a fault between the select and the operate stops just that gate" {
   var bench = Bench {}
-  both = "{half_open} 00 29 02 17 01 01 64 00"
+  both = "{gate_1_to_50} 00 {gate_2_to_10}"
   _ = bench.ask("c0 03 {both} 00")
   bench.plant.follow(:fault(2, :power))
   expect bench.ask("c1 04 {both} 00") == "c1 81 80 00 {both} 06"
