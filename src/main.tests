@@ -18,17 +18,50 @@ import ./requests {
   set_gate,
 }
 import ./rig { Rig }
-import ./samples
+import ./samples { still_summary }
 import ./scenario { Action, Cue, Tenths, Timeout }
 
-fn with_server(script: Str = "", scene: fn()) {
-  file = samples.scenario_json("\"dnp3\": \{ \"masters\": [1, 2] }, \"script\": [{script}]")
+const token = "0123456789abcdef0123456789abcdef"
+const console_port = 9000
+
+fn flags(has_console: Bool) -> Text {
+  always = "--listen 127.0.0.1:8090 --scenario dam.json"
+  if has_console { "{always} --console 127.0.0.1:{console_port}" } else { always }
+}
+
+// With a console, the connection "instructor" goes to that, and has yet to send the token.
+fn with_server(exercise: Scenario = samples.two_masters(), has_console: Bool = false, scene: fn()) {
+  variables = if has_console { "INSTRUCTOR_TOKEN={token}" } else { "" }
   scenarios.run(
     main,
-    settings: ["--listen", "127.0.0.1:8090", "--scenario", "dam.json"],
-    files: [("dam.json", file)],
-    scene,
+    settings: "{variables} {flags(has_console)}".words().list(),
+    files: [("dam.json", json.encode(exercise))],
+    () => {
+      if has_console { connect_to("instructor", console_port) }
+      scene()
+    },
   )
+}
+
+// The same, with a console that has accepted the instructor's token.
+fn with_instructor(exercise: Scenario, scene: fn()) {
+  with_server(exercise, has_console: true, () => {
+    instruct([token])
+    scene()
+  })
+}
+
+// Runs the program on this scenario file, with no token. Checks that it exits with code 2, and
+// returns what it said.
+fn refusal_of(file: Str, has_console: Bool = false) -> Text {
+  var said = ""
+  scenarios.run(main, autostart: false, files: [("dam.json", file)], () => {
+    result = run_command(flags(has_console))
+    expect result.exit_code == 2
+    said = result.stderr
+  })
+
+  said
 }
 
 // Sends bytes on the named connection, which stays open, and returns what arrives.
@@ -78,11 +111,7 @@ test "a shutdown doesn't wait for an idle master" with scenarios {
 
 test "a mistake in the scenario is named, and the server doesn't start" with scenarios {
   file = samples.scenario_json().replace(`"area_km2": 1`, `"area_km2": -1`)
-  scenarios.run(main, autostart: false, files: [("dam.json", file)], () => {
-    result = run_command("--listen 127.0.0.1:8090 --scenario dam.json")
-    expect result.exit_code == 2
-    expect result.stderr == "error: \"dam.json\":1: area_km2: must be more than 0\n"
-  })
+  expect refusal_of(file) == "error: \"dam.json\":1: area_km2: must be more than 0\n"
 }
 
 test "each master has its own session, which outlasts its connection" with scenarios {
@@ -175,7 +204,7 @@ test "events wait for each master, across reconnects, until it confirms them" wi
     { "at_seconds": 5, "action": "fault 1 power" },
     { "at_seconds": 10, "action": "repair 1 power" }
     `
-  with_server(script, () => {
+  with_server(samples.two_masters(script), () => {
     master = Master {}
     expect master.ask("c0 {poll}") == "c0 81 80 00"
     wait(6s)
@@ -298,25 +327,10 @@ test "a master may poll every 10 minutes, and pause for 30 seconds after each by
 
 // ## The instructor's console
 
-const token = "0123456789abcdef0123456789abcdef"
-
-fn with_console(file: Str = samples.scenario_json(), scene: fn()) {
-  flags = "--listen 127.0.0.1:8090 --console 127.0.0.1:9000 --scenario dam.json"
-  scenarios.run(
-    main,
-    settings: "INSTRUCTOR_TOKEN={token} {flags}".words().list(),
-    files: [("dam.json", file)],
-    () => {
-      connect_to("instructor", 9000)
-      scene()
-    },
-  )
-}
-
 fn type_line(line: Str) -> Text { send("instructor", "{line}\n").utf8_lossy() }
 
 test "the console does nothing for someone without the token" with scenarios {
-  with_console(() => {
+  with_server(samples.scenario(), has_console: true, () => {
     reply = write_bytes("instructor", "{each("", "guess", "fault 1 power")}\nfault 1 power\n", 5s)
     expect reply.bytes() == "error: wrong token\n" and reply.is_closed()
     expect Master {}.ask("c0 {poll}") == "c0 81 80 00"
@@ -325,21 +339,21 @@ test "the console does nothing for someone without the token" with scenarios {
 
 test "a guess that's nearly the token gets the same refusal as any other" with scenarios {
   guess: Text = each(token[..31], "{token}0", "{token[..31]}0", token.upper_ascii())
-  with_console(() => {
+  with_server(samples.scenario(), has_console: true, () => {
     reply = write_bytes("instructor", "{guess}\nstatus\n", 5s)
     expect reply.bytes() == "error: wrong token\n" and reply.is_closed()
   })
 }
 
 test "even the briefest fault reaches the trainee as events" with scenarios {
-  with_console(() => {
+  with_server(samples.scenario(), has_console: true, () => {
     expect type_line("{token}\nfault 1 local\nrepair 1 local") == "ok\nok\nok\n"
     expect Master {}.ask("c0 {poll}") == "e0 81 80 00 02 01 28 02 00 08 00 81 08 00 01"
   })
 }
 
 test "the status shows what the instructor and the trainee have done" with scenarios {
-  with_console(() => {
+  with_server(samples.scenario(), has_console: true, () => {
     expect type_line("{token}\r\nlevel 106\ninflow 12.5\nfault 2 jam") == "ok\n".repeat(4)
     _ = Master {}.ask("c0 03 {gate_1_to_5} 00")
     _ = Master {}.ask("c1 04 {gate_1_to_5} 00")
@@ -361,7 +375,7 @@ test "the status shows what the instructor and the trainee have done" with scena
 }
 
 test "a mistake at the console is explained, and the instructor can go on" with scenarios {
-  with_console(() => {
+  with_server(samples.scenario(), has_console: true, () => {
     expect type_line(token) == "ok\n"
     expect type_line("fault 3 jam") == "error: there's no such gate\n"
     expect type_line("level 99") == "error: that level is outside the rating table\n"
@@ -372,16 +386,13 @@ test "a mistake at the console is explained, and the instructor can go on" with 
 }
 
 test "there's no console without a token" with scenarios {
-  scenarios.run(main, autostart: false, files: [("dam.json", samples.scenario_json())], () => {
-    result = run_command("--listen 127.0.0.1:8090 --console 127.0.0.1:9000 --scenario dam.json")
-    expect result.exit_code == 2 and result.stderr.contains("INSTRUCTOR_TOKEN")
-  })
+  expect refusal_of(samples.scenario_json(), has_console: true).contains("INSTRUCTOR_TOKEN")
 }
 
 // ## Time and races
 
 test "events have the machine's time, from an instruction, an operate or a step" with scenarios {
-  with_console(() => {
+  with_server(samples.scenario(), has_console: true, () => {
     instructed = Clock.now()
     _ = type_line("{token}\nfault 2 power")
     wait(3s)
@@ -422,8 +433,7 @@ fn collect_events(master: Master, sequence: Int) -> List<u8> {
 }
 
 test "masters that poll while the instructor acts each get every event once" with scenarios {
-  with_console(samples.scenario_json(`"dnp3": { "masters": [1, 2] }`), () => {
-    expect type_line(token) == "ok\n"
+  with_instructor(samples.two_masters(), () => {
     masters = [Master {}, Master { connection: "b", address: 2 }]
     (_, early) = simulate(
       only: [],
@@ -445,13 +455,6 @@ test "masters that poll while the instructor acts each get every event once" wit
 
 fn instruct(lines: [Str]) {
   for line in lines { expect type_line(line) == "ok\n" }
-}
-
-fn with_calm_dam(queue_size: Int = 1000, scene: fn()) {
-  with_console(samples.calm_json(queue_size), () => {
-    instruct([token])
-    scene()
-  })
 }
 
 fn second_master() -> Master { Master { connection: "b", address: 2 } }
@@ -480,7 +483,7 @@ fn start_and_stop_gate_2() {
 }
 
 test "a resent select and operate don't undo a stop, and new numbers do" with scenarios {
-  with_calm_dam(() => {
+  with_instructor(samples.calm_dam(), () => {
     start_and_stop_gate_2()
     read_target = "c2 01 28 02 00 01 01"
     (target, queue) = (second_master().ask(read_target), status_line("master 1:"))
@@ -495,7 +498,7 @@ test "a resent select and operate don't undo a stop, and new numbers do" with sc
 }
 
 test "a resent select selects nothing, and another operate ends the command" with scenarios {
-  with_calm_dam(() => {
+  with_instructor(samples.calm_dam(), () => {
     start_and_stop_gate_2()
     expect status_of("c3 03", gate_2_to_50) == "00"
     expect status_of("c4 04", set_gate(2, 600)) == "02"
@@ -506,7 +509,7 @@ test "a resent select selects nothing, and another operate ends the command" wit
 
 test "after a poll or a reconnect, the same select and operate are a new command" with scenarios {
   does_poll = each(true, false)
-  with_calm_dam(() => {
+  with_instructor(samples.calm_dam(), () => {
     start_and_stop_gate_2()
     if does_poll { _ = Master {}.ask("c5 {poll}") } else { close("a") }
     expect status_of("c3 03", gate_2_to_50) == "00" and status_of("c4 04", gate_2_to_50) == "00"
@@ -515,7 +518,7 @@ test "after a poll or a reconnect, the same select and operate are a new command
 }
 
 test "a command that was refused is refused again when it's resent after a repair" with scenarios {
-  with_calm_dam(() => {
+  with_instructor(samples.calm_dam(), () => {
     expect status_of("c3 03", gate_2_to_50) == "00"
     instruct(["fault 2 local"])
     expect status_of("c4 04", gate_2_to_50) == "07"
@@ -554,7 +557,7 @@ const three_inflows = "analog 1 = 1000, analog 1 = 2000, analog 1 = 3000"
 
 test "readings don't crowd out an alarm, and the overflow lasts while they're unread"
     with scenarios {
-  with_calm_dam(3, () => {
+  with_instructor(samples.calm_dam(queue_size: 3), () => {
     instruct(["inflow 100", "inflow 200", "inflow 300", "inflow 400", "fault 3 power"])
     expect poll_for("3c 02 06", 0) == "binary 23 = 1, overflow"
     expect Master {}.ask("c0 00") == "" and Master {}.ask("c1 15") == "c1 81 88 08"
@@ -564,7 +567,7 @@ test "readings don't crowd out an alarm, and the overflow lasts while they're un
 }
 
 test "full classes keep their events in one order, across a reconnect" with scenarios {
-  with_calm_dam(3, () => {
+  with_instructor(samples.calm_dam(queue_size: 3), () => {
     instruct(["inflow 100", "fault 3 power", "inflow 200", "repair 3 power"])
     instruct(["inflow 300", "fault 3 local"])
     expect status_line("master 1:") == "master 1: 6 events queued"
@@ -577,7 +580,7 @@ test "full classes keep their events in one order, across a reconnect" with scen
 }
 
 test "a full class loses its newest alarm, and a reading still has room" with scenarios {
-  with_calm_dam(3, () => {
+  with_instructor(samples.calm_dam(queue_size: 3), () => {
     instruct(["fault 3 power", "repair 3 power", "fault 3 power", "repair 3 power", "inflow 100"])
     expect poll_for(all_classes, 0)
       == "binary 23 = 1, binary 23 = 0, binary 23 = 1, analog 1 = 1000, overflow"
@@ -585,7 +588,7 @@ test "a full class loses its newest alarm, and a reading still has room" with sc
 }
 
 test "a class is only full for the master that hasn't collected it" with scenarios {
-  with_calm_dam(3, () => {
+  with_instructor(samples.calm_dam(queue_size: 3), () => {
     instruct(["inflow 100", "inflow 200", "inflow 300"])
     expect poll_for("3c 04 06", 0) == three_inflows and Master {}.ask("c0 00") == ""
     instruct(["inflow 400", "fault 3 power"])
@@ -613,7 +616,7 @@ fn expect_speed(speed: Int, meanwhile: fn()) {
 
 test "the exercise runs at the speed that was set" with scenarios {
   speed = each(1, 3, 97, 100)
-  with_calm_dam(() => {
+  with_instructor(samples.calm_dam(), () => {
     instruct(["speed {speed}"])
     expect_speed(speed, () => wait(3s))
     expect clock_line().ends_with("running, speed {speed}")
@@ -622,7 +625,7 @@ test "the exercise runs at the speed that was set" with scenarios {
 
 test "a pause freezes the dam, a speed doesn't end it, and a resume makes up nothing"
     with scenarios {
-  with_calm_dam(() => {
+  with_instructor(samples.calm_dam(), () => {
     expect status_of("c3 03", gate_2_to_50) == "00" and status_of("c4 04", gate_2_to_50) == "00"
     instruct(["inflow 1000000", "pause", "pause", "speed 2"])
     (frozen, paused_at) = (type_line("status"), exercise_time())
@@ -637,22 +640,16 @@ test "a pause freezes the dam, a speed doesn't end it, and a resume makes up not
 
 test "repeating a resume or a speed doesn't disturb the clock" with scenarios {
   command = each("resume", "speed 1")
-  with_calm_dam(
+  with_instructor(
+    samples.calm_dam(),
     () => expect_speed(
       1,
       () => for _ in 0..10 {
         instruct([command])
         wait(70ms)
       },
-    )
+    ),
   )
-}
-
-fn with_exercise(exercise: Scenario, scene: fn()) {
-  with_console(json.encode(exercise), () => {
-    instruct([token])
-    scene()
-  })
 }
 
 fn still_lake_with_a_break() -> Scenario {
@@ -666,7 +663,7 @@ fn still_lake_with_a_break() -> Scenario {
 
 test "a script holds the start, and stops the clock after all its entries for that time"
     with scenarios {
-  with_exercise(still_lake_with_a_break(), () => {
+  with_instructor(still_lake_with_a_break(), () => {
     wait(2s)
     expect clock_line() == "clock 0.0 s, paused, speed 1"
     instruct(["speed 100", "resume"])
@@ -679,14 +676,11 @@ test "a script holds the start, and stops the clock after all its entries for th
 test "a script can't resume, advance, debrief or set the timeout" with scenarios {
   action = each("resume", "advance 1", "debrief", "timeout 5")
   file = samples.scenario_json("\"script\": [\{ \"at_seconds\": 1, \"action\": \"{action}\" }]")
-  scenarios.run(main, autostart: false, files: [("dam.json", file)], () => {
-    result = run_command("--listen 127.0.0.1:8090 --scenario dam.json")
-    expect result.exit_code == 2 and result.stderr.contains("`pause` or `speed N`")
-  })
+  expect refusal_of(file).contains("`pause` or `speed N`")
 }
 
 test "an advance runs just that far, and the commands behind it wait their turn" with scenarios {
-  with_exercise(samples.still_lake(), () => {
+  with_instructor(samples.still_lake(), () => {
     expect type_line("advance 12.5\nspeed 3\nadvance 0.1").lines()
       == ["clock 12.5 s, paused, speed 1", "ok", "ok", "clock 12.6 s, paused, speed 3", "ok"]
     wait(2s)
@@ -695,7 +689,7 @@ test "an advance runs just that far, and the commands behind it wait their turn"
 }
 
 test "a bad clock command says what's allowed, and changes nothing" with scenarios {
-  with_exercise(samples.still_lake(), () => {
+  with_instructor(samples.still_lake(), () => {
     for speed in ["0", "101", "1.5"] {
       expect type_line("speed {speed}") == "error: the speed must be a whole number from 1 to 100\n"
     }
@@ -713,18 +707,16 @@ test "a bad clock command says what's allowed, and changes nothing" with scenari
 
 fn colleague_types(text: Str) -> Text { send("colleague", text).utf8_lossy() }
 
-// A second instructor begins this.
-fn with_long_advance(scene: fn()) {
-  with_exercise(samples.still_lake(), () => {
-    connect_to("colleague", 9000)
-    expect colleague_types("{token}\nadvance 86400\n") == "ok\n"
-    scene()
-  })
+// A second instructor begins this, on the connection "colleague".
+fn begin_long_advance() {
+  connect_to("colleague", console_port)
+  expect colleague_types("{token}\nadvance 86400\n") == "ok\n"
 }
 
 test "others are answered during an advance, and can end it and begin their own" with scenarios {
   set_time_limit(120s)
-  with_long_advance(() => {
+  with_instructor(samples.still_lake(), () => {
+    begin_long_advance()
     expect clock_line().ends_with("advancing, speed 1")
     expect status_of("c3 03", gate_2_to_50) == "00" and status_of("c4 04", gate_2_to_50) == "00"
     expect type_line("resume\nadvance 1")
@@ -739,7 +731,8 @@ test "others are answered during an advance, and can end it and begin their own"
 }
 
 test "an advance is ended by a pause that's the next line on its own console" with scenarios {
-  with_long_advance(() => {
+  with_instructor(samples.still_lake(), () => {
+    begin_long_advance()
     replies = colleague_types("pause\r\n")
     expect replies == "{clock_line()}\nok\nok\n" and exercise_time() < 24h
   })
@@ -749,7 +742,8 @@ const not_a_command = "error: that isn't a command; try `help`\n"
 
 test "blank lines don't keep a pause from ending an advance, and still get their errors"
     with scenarios {
-  with_long_advance(() => {
+  with_instructor(samples.still_lake(), () => {
+    begin_long_advance()
     replies = colleague_types("\n  \r\npause\n")
     expect replies == "{clock_line()}\nok\n{not_a_command}{not_a_command}ok\n"
     expect exercise_time() < 24h
@@ -757,7 +751,8 @@ test "blank lines don't keep a pause from ending an advance, and still get their
 }
 
 test "an advance outlasts its console" with scenarios {
-  with_long_advance(() => {
+  with_instructor(samples.still_lake(), () => {
+    begin_long_advance()
     close("colleague")
     before = exercise_time()
     expect exercise_time() > before
@@ -765,7 +760,8 @@ test "an advance outlasts its console" with scenarios {
 }
 
 test "a shutdown doesn't wait for an advance" with scenarios {
-  with_long_advance(() => {
+  with_instructor(samples.still_lake(), () => {
+    begin_long_advance()
     since = checkpoint()
     send_sigterm()
     expect since.exit_codes() == [0]
@@ -776,7 +772,7 @@ test "a shutdown doesn't wait for an advance" with scenarios {
 // ## The debrief
 
 test "the help lists the clock's commands and the debrief" with scenarios {
-  with_calm_dam(() => {
+  with_instructor(samples.calm_dam(), () => {
     expect type_line("help").contains("pause\nresume\nspeed N\nadvance SECONDS\ndebrief\n")
   })
 }
@@ -806,7 +802,7 @@ const flood_debrief: List<Text> = [
 test "the flood's debrief is the same with full queues, and when it's read again" with scenarios {
   var flood = samples.held_flood()
   flood.dnp3.event_queue_size = each(1000, 1)
-  with_exercise(flood, () => {
+  with_instructor(flood, () => {
     wait(2s)
     expect answer_to("status").last() == "clock 0.0 s, paused, speed 1"
     expect answer_to("advance 1500") == ["clock 1500.0 s, paused, speed 1"]
@@ -815,7 +811,7 @@ test "the flood's debrief is the same with full queues, and when it's read again
 }
 
 test "the debrief keeps the latest 10,000 lines, and counts the rest" with scenarios {
-  with_exercise(samples.still_lake(), () => {
+  with_instructor(samples.still_lake(), () => {
     for command in ["level 108", "advance 12.5", "level 106"] { _ = answer_to(command) }
     for _ in 0..10 {
       expect send("instructor", "inflow 0\n".repeat(1000)) == "ok\n".repeat(1000)
@@ -827,11 +823,9 @@ test "the debrief keeps the latest 10,000 lines, and counts the rest" with scena
   })
 }
 
-const still_summary = "peak 106.000 m at 0.0 s, high 0.0 s, overtopping 0.0 s"
-
 test "a gate that's ordered in a pause travels when time does, and a resent order has no line"
     with scenarios {
-  with_exercise(samples.still_lake(), () => {
+  with_instructor(samples.still_lake(), () => {
     third = Master { connection: "c", address: 3 }
     read_gate_2 = "c1 01 1e 04 00 05 05"
     expect status_of("c3 03", gate_2_to_50) == "00" and status_of("c4 04", gate_2_to_50) == "00"
@@ -857,9 +851,7 @@ test "a gate that's ordered in a pause travels when time does, and a resent orde
 }
 
 test "a selection expires in real time, whatever the exercise's clock does" with scenarios {
-  var exercise = samples.still_lake()
-  exercise.dnp3.select_timeout_seconds = 2
-  with_exercise(exercise, () => {
+  with_instructor(samples.still_lake(select_timeout: 2), () => {
     expect status_of("c0 03", press(1, :open)) == "00"
     _ = answer_to("advance 10")
     expect status_of("c1 04", press(1, :open)) == "00"
@@ -876,7 +868,7 @@ test "a selection expires in real time, whatever the exercise's clock does" with
 
 test "refused controls are in the debrief, but not a refused instruction or a cut request"
     with scenarios {
-  with_exercise(samples.still_lake(), () => {
+  with_instructor(samples.still_lake(), () => {
     expect type_line("fault 2 local\nfault 9 jam") == "ok\nerror: there's no such gate\n"
     _ = Master {}.ask("c0 03 29 02 17 03 00 64 00 00 01 c8 00 00 02 e9 03 00")
     for header in ["c0 04", "c1 05", "c2 06"] {
@@ -897,7 +889,7 @@ test "refused controls are in the debrief, but not a refused instruction or a cu
 }
 
 test "a script's pause ends an advance, and the entries beside it still run" with scenarios {
-  with_exercise(still_lake_with_a_break(), () => {
+  with_instructor(still_lake_with_a_break(), () => {
     expect status_of("c0 03", press(2, :open)) == "00"
       and status_of("c1 04", press(2, :open)) == "00"
     expect answer_to("advance 500") == ["clock 20.0 s, paused, speed 5"]
@@ -941,7 +933,7 @@ test "the flood at speed 100 has the same debrief and events as when it's advanc
   for _ in 0..15_000 { unpaced.step(Moment.epoch()) }
 
   is_advanced = each(false, true)
-  with_exercise(flood, () => {
+  with_instructor(flood, () => {
     instruct(["speed 100"])
     wait(2s)
     expect clock_line() == "clock 0.0 s, paused, speed 100"
@@ -1012,7 +1004,7 @@ test "however a lesson is paced, it has the same dam, debrief and events" (lesso
     }
   }
 
-  with_exercise(exercise, () => {
+  with_instructor(exercise, () => {
     for (deed, gap, way) in lesson {
       do_to_both(edit unpaced, deed)
       pass_steps(gap, way)
@@ -1027,7 +1019,7 @@ test "however a lesson is paced, it has the same dam, debrief and events" (lesso
 }
 
 test "when two masters and an instructor act at once, each order has one line" with scenarios {
-  with_exercise(samples.still_lake(), () => {
+  with_instructor(samples.still_lake(), () => {
     masters = [Master {}, second_master()]
     _ = simulate(
       only: [],
@@ -1051,27 +1043,22 @@ test "when two masters and an instructor act at once, each order has one line" w
 
 // ## The select timeout
 
-fn with_select_timeout(seconds: Timeout, scene: fn()) {
-  var exercise = samples.still_lake()
-  exercise.dnp3.select_timeout_seconds = seconds
-  with_exercise(exercise, scene)
-}
-
 test "the status has the scenario's timeout just before the clock, however long it is"
     with scenarios {
   shown = each("0.1", "10.0", "7200.5", "900000000000000000.0")
-  with_select_timeout(Tenths.read(shown) else panic("that isn't a time"), () => {
+  select_timeout = Tenths.read(shown) else panic("that isn't a time")
+  with_instructor(samples.still_lake(select_timeout), () => {
     expect answer_to("status").last_items(2)
       == ["select timeout {shown} s", "clock 0.0 s, paused, speed 1"]
   })
 }
 
 test "the help lists the timeout" with scenarios {
-  with_calm_dam(() => { expect answer_to("help").has("timeout SECONDS") })
+  with_instructor(samples.calm_dam(), () => { expect answer_to("help").has("timeout SECONDS") })
 }
 
 test "a timeout changes only its own line of the status" with scenarios {
-  with_exercise(samples.still_lake(), () => {
+  with_instructor(samples.still_lake(), () => {
     var expected = answer_to("status")
     expect expected.last_items(2) == ["select timeout 10.0 s", "clock 0.0 s, paused, speed 1"]
     for (given, shown) in [("3600", "3600.0"), ("0.1", "0.1")] {
@@ -1086,7 +1073,7 @@ test "a timeout changes only its own line of the status" with scenarios {
 
 test "every master's new select gets a longer timeout" with scenarios {
   orders = [(Master {}, gate_1_to_50), (second_master(), gate_2_to_10)]
-  with_select_timeout(2, () => {
+  with_instructor(samples.still_lake(select_timeout: 2), () => {
     instruct(["timeout 60"])
     for (master, control) in orders { expect status_of("c0 03", control, master) == "00" }
 
@@ -1119,13 +1106,13 @@ fn expect_gate_1_to_stay_closed() {
 
 test "a waiting selection gets a longer timeout, counted from its select" with scenarios {
   (operate_at, status) = each((4s, "00"), (5.9s, "00"), (6.1s, "01"))
-  with_select_timeout(2, () => {
+  with_instructor(samples.still_lake(select_timeout: 2), () => {
     expect open_gate_1([(1s, "timeout 6")], operate_at) == status
   })
 }
 
 test "a waiting selection gets a shorter timeout, counted from its select" with scenarios {
-  with_exercise(samples.still_lake(), () => {
+  with_instructor(samples.still_lake(), () => {
     expect open_gate_1([(2s, "timeout 3")], 4s) == "01"
     expect_gate_1_to_stay_closed()
   })
@@ -1133,7 +1120,7 @@ test "a waiting selection gets a shorter timeout, counted from its select" with 
 
 test "a longer timeout doesn't revive a selection that ran out, or was cut short" with scenarios {
   is_cut_short = each(false, true)
-  with_select_timeout(2, () => {
+  with_instructor(samples.still_lake(select_timeout: 2), () => {
     first = if is_cut_short { (1s, "timeout 0.5") } else { (2.1s, "timeout 30") }
     expect open_gate_1([first, (first.0 + 500ms, "timeout 60")], 4s) == "01"
     expect_gate_1_to_stay_closed()
@@ -1141,7 +1128,7 @@ test "a longer timeout doesn't revive a selection that ran out, or was cut short
 }
 
 test "each timeout has a line in the debrief, even if it's the same" with scenarios {
-  with_exercise(samples.still_lake(), () => {
+  with_instructor(samples.still_lake(), () => {
     expect type_line("advance 12.5\ntimeout 1\ntimeout 1").lines()
       == ["clock 12.5 s, paused, speed 1", "ok", "ok", "ok"]
     third = Master { connection: "c", address: 3 }
@@ -1158,7 +1145,7 @@ test "each timeout has a line in the debrief, even if it's the same" with scenar
 }
 
 test "a bad timeout says what's allowed, and changes nothing" with scenarios {
-  with_exercise(samples.still_lake(), () => {
+  with_instructor(samples.still_lake(), () => {
     for given in ["", "0", "-1", "0.05", "3600.1", "5 6", "1.25", "nan", "99999999999999999999"] {
       expect type_line("timeout {given}")
         == "error: the timeout must be from 0.1 to 3600 seconds, in tenths\n"
@@ -1171,7 +1158,7 @@ test "a bad timeout says what's allowed, and changes nothing" with scenarios {
 
 test "a timeout is in real seconds while the exercise runs fast" with scenarios {
   (operate_at, status) = each((1.9s, "00"), (2.1s, "01"))
-  with_exercise(samples.still_lake(), () => {
+  with_instructor(samples.still_lake(), () => {
     instruct(["speed 100", "resume"])
     expect open_gate_1([(1s, "timeout 2")], operate_at) == status
   })
@@ -1180,7 +1167,8 @@ test "a timeout is in real seconds while the exercise runs fast" with scenarios 
 test "a timeout takes effect during an advance, which goes on" with scenarios {
   set_time_limit(120s)
   (operate_at, status) = each((400ms, "00"), (600ms, "01"))
-  with_long_advance(() => {
+  with_instructor(samples.still_lake(), () => {
+    begin_long_advance()
     expect open_gate_1([(150ms, "timeout 0.5")], operate_at) == status
     expect clock_line().ends_with("advancing, speed 1")
   })
@@ -1189,7 +1177,7 @@ test "a timeout takes effect during an advance, which goes on" with scenarios {
 test "masters that select just as the timeout changes get the new one, in any order"
     with scenarios {
   (at_first, command, status) = each((2, "timeout 60", "00"), (10, "timeout 1", "01"))
-  with_select_timeout(Tenths.units(10 * at_first), () => {
+  with_instructor(samples.still_lake(select_timeout: Tenths.units(10 * at_first)), () => {
     masters = [Master {}, second_master()]
     _ = simulate(
       only: [],
@@ -1215,7 +1203,7 @@ fn gauge(index: u8) -> u32 {
 }
 
 test "the total outflow counts a flood that runs over the dam" with scenarios {
-  with_exercise(samples.held_flood(), () => {
+  with_instructor(samples.held_flood(), () => {
     _ = answer_to("advance 1700")
     expect [gauge(0), gauge(1), gauge(2), gauge(4)] == [110_000, 9000, 9000, 528]
     expect answer_to("status")[0]
@@ -1232,7 +1220,7 @@ test "at the top of the dam, the total outflow is the inflow or the gates' flow,
     with scenarios {
   var exercise = samples.still_lake()
   exercise.gates[0].open_percent = 100
-  with_exercise(exercise, () => {
+  with_instructor(exercise, () => {
     for (command, total, through_gate) in [
       ("level 110", 4850, 4850),
       ("inflow 300", 4850, 4850),
@@ -1249,7 +1237,7 @@ test "at the top of the dam, the total outflow is the inflow or the gates' flow,
 
 // Sends this on a console of its own, closes the sending side, and returns all the replies.
 fn pipe(input: Str) -> Text {
-  socket = net.connect("127.0.0.1", 9000)
+  socket = net.connect("127.0.0.1", console_port)
   expect Net.write(socket, input) is :sent
   Net.shutdown(socket)
 
@@ -1269,7 +1257,7 @@ test "a last line with no newline isn't run, and gets an error unless it's blank
     ("x".repeat(1026), too_long),
     ("{"x".repeat(2000)}\nx", too_long + no_newline),
   )
-  with_exercise(samples.still_lake(), () => {
+  with_instructor(samples.still_lake(), () => {
     expect pipe("{token}\nfault 1 power\n{last}") == "ok\nok\n{error}"
     expect status_line("gate 1:").ends_with("fault power")
     expect status_line("time ").contains("lake 106.000 m")
@@ -1279,7 +1267,7 @@ test "a last line with no newline isn't run, and gets an error unless it's blank
 }
 
 test "the error for a line with no newline comes after an advance's reply" with scenarios {
-  with_exercise(samples.still_lake(), () => {
+  with_instructor(samples.still_lake(), () => {
     expect pipe("{token}\nadvance 3600\ninflow 5")
       == "ok\nclock 3600.0 s, paused, speed 1\nok\n{no_newline}"
     expect status_line("time ").contains("inflow 0.0 m3/s")
@@ -1287,13 +1275,15 @@ test "the error for a line with no newline comes after an advance's reply" with 
 }
 
 test "a token with no newline gets no reply" with scenarios {
-  with_console(() => { expect pipe(each(token, "guess")) == "" })
+  with_server(samples.scenario(), has_console: true, () => {
+    expect pipe(each(token, "guess")) == ""
+  })
 }
 
 const too_long = "error: that line is too long\n"
 
 test "the commands behind a line that's too long are still carried out" with scenarios {
-  with_exercise(samples.still_lake(), () => {
+  with_instructor(samples.still_lake(), () => {
     input = "{"inflow 5".pad_end(1024)}\n{"inflow 6".pad_end(1025)}\nlevel 105\n"
     expect pipe("{token}\n{input}") == "ok\nok\n{too_long}ok\n"
     expect status_line("time ").contains("lake 105.000 m, inflow 5.0 m3/s")
@@ -1301,7 +1291,7 @@ test "the commands behind a line that's too long are still carried out" with sce
 }
 
 test "a guess that's too long closes the console" with scenarios {
-  with_console(() => {
+  with_server(samples.scenario(), has_console: true, () => {
     expect pipe("{"x".repeat(1025)}\n{token}\nstatus\n") == too_long
   })
 }
@@ -1340,7 +1330,7 @@ test "up to a quit, each command is carried out or gets an error, wherever the i
     replies.add(if unfinished.size > 1025 { too_long } else { no_newline })
   }
 
-  with_exercise(samples.still_lake(), () => {
+  with_instructor(samples.still_lake(), () => {
     expect pipe("{token}\n" + lines.map(line => "{line.text()}\n").join("") + unfinished) == replies
     expect answer_to("debrief") == carried_out + [still_summary]
   })
@@ -1354,16 +1344,13 @@ test "a scenario with a flow in its first row is refused" with scenarios {
     ("[0,0,0,0,0]", "[0,0,0,0,0.1]"),
   )
   file = json.encode(samples.still_lake()).replace(good, bad)
-  scenarios.run(main, autostart: false, files: [("dam.json", file)], () => {
-    result = run_command("--listen 127.0.0.1:8090 --scenario dam.json")
-    expect result.exit_code == 2
-    expect result.stderr.contains("the first row is the sill, so its flows must be 0")
-  })
+  expect refusal_of(file).contains("the first row is the sill, so its flows must be 0")
 }
 
 test "above the sill, even a closed gate may pass water" with scenarios {
-  with_console(json.encode(samples.still_lake()).replace("[0,132,", "[1,132,"), () => {
-    instruct([token, "level 110"])
+  exercise = json.encode(samples.still_lake()).replace("[0,132,", "[1,132,")
+  with_instructor(json.decode_strict<Scenario>(exercise), () => {
+    instruct(["level 110"])
     expect gauge(4) == 10
   })
 }
@@ -1372,9 +1359,9 @@ test "above the sill, even a closed gate may pass water" with scenarios {
 
 type FirstMessage = link_reset | link_status | poll | select
 
-fn with_only_master(master: Master, scene: fn()) {
+fn still_lake_for(master: Master) -> Scenario {
   dnp3 = Dnp3 { outstation: master.outstation, masters: [master.address] }
-  with_exercise(Scenario { ..samples.still_lake(), dnp3 }, scene)
+  Scenario { ..samples.still_lake(), dnp3 }
 }
 
 fn expect_link_reply(master: Master, control: u8, answer: u8) {
@@ -1385,7 +1372,7 @@ fn expect_link_reply(master: Master, control: u8, answer: u8) {
 
 // Checks that the master is answered, and can then open gate 1 halfway.
 fn expect_to_be_served(master: Master, first: FirstMessage) {
-  with_only_master(master, () => {
+  with_instructor(still_lake_for(master), () => {
     match first {
       :link_reset => expect_link_reply(master, 0xc0, 0x00)
       :link_status => expect_link_reply(master, 0xc9, 0x0b)
@@ -1406,7 +1393,7 @@ test "master 17060 can talk to outstation 4641" with scenarios {
 
 test "a master's poll behind an HTTP request gets no reply" with scenarios {
   master = stun_lookalike()
-  with_only_master(master, () => {
+  with_instructor(still_lake_for(master), () => {
     expect master.send(concat(["GET / HTTP/1.1\r\n\r\n", master.frames("c0 {poll}")[0]]))
       == "closed"
   })

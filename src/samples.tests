@@ -1,6 +1,6 @@
 // Dams for tests: a small one with round numbers, and the one that comes with the program.
 import json
-import ./scenario { Cue, QueueSize, Scenario }
+import ./scenario { Cue, QueueSize, Scenario, Timeout }
 
 // The gates move by 1% and 0.1% a second. At the starting level, each passes 1 m³/s for every 1%
 // that it's open, and 1,000 m³ moves the lake by a millimeter.
@@ -20,19 +20,24 @@ pub fn scenario_json(more: Str = "") -> Text {
 
 pub fn scenario(more: Str = "") -> Scenario { json.decode_strict<Scenario>(scenario_json(more)) }
 
+// That dam with masters 1 and 2, and these entries in its script.
+pub fn two_masters(script: Str = "") -> Scenario {
+  scenario("\"dnp3\": \{ \"masters\": [1, 2] }, \"script\": [{script}]")
+}
+
 const flood_json: [u8] = embed "../scenarios/flood.json"
 
 pub fn flood() -> Scenario { json.decode_strict<Scenario>(flood_json) }
 
 // That dam with no script, closed gates and a vast lake, so that nothing changes by itself.
-pub fn calm_json(queue_size: QueueSize = 1000) -> Text {
+pub fn calm_dam(queue_size: QueueSize = 1000) -> Scenario {
   var calm = flood()
   calm.script = []
   calm.lake.area_km2 = 1000.0
   calm.dnp3.event_queue_size = queue_size
   for edit setup in calm.gates { setup.open_percent = 0 }
 
-  json.encode(calm)
+  calm
 }
 
 // The flood, held at its start.
@@ -43,11 +48,15 @@ pub fn held_flood() -> Scenario {
 }
 
 // That dam with closed gates, no inflow, and a script that only holds the start.
-pub fn still_lake() -> Scenario {
+pub fn still_lake(select_timeout: Timeout = 10) -> Scenario {
   var still = flood()
   still.script = [Cue { at_seconds: 0, action: :pause }]
   still.lake.inflow_m3s = 0.0
+  still.dnp3.select_timeout_seconds = select_timeout
   for edit setup in still.gates { setup.open_percent = 0 }
 
   still
 }
+
+// The last line of its debrief, while its level is left alone.
+pub const still_summary = "peak 106.000 m at 0.0 s, high 0.0 s, overtopping 0.0 s"
