@@ -11,8 +11,14 @@ import ./exercise_clock { Seconds, Speed }
 import ./gate { Fault, Opening }
 import ./hex
 import ./instruction { Instruction }
+import ./instructor {
+  answer_to, begin_long_advance, clock_line, console_port, exercise_time, instruct, status_line,
+  token, type_line, type_on,
+}
 import ./link { Address, Frame }
-import ./master { Master }
+import ./master {
+  Master, all_classes, drain_events, gauge, poll_for, second_master, status_of, third_master,
+}
 import ./requests {
   clear_restart, gate_1_to_5, gate_1_to_50, gate_2_to_10, gate_2_to_50, poll, press, read_opening,
   set_gate,
@@ -20,9 +26,6 @@ import ./requests {
 import ./rig { Rig }
 import ./samples { still_summary }
 import ./scenario { Action, Cue, Tenths, Timeout }
-
-const token = "0123456789abcdef0123456789abcdef"
-const console_port = 9000
 
 fn flags(has_console: Bool) -> Text {
   always = "--listen 127.0.0.1:8090 --scenario dam.json"
@@ -218,14 +221,14 @@ test "events wait for each master, across reconnects, until it confirms them" wi
     expect master.ask("c2 {poll}") == "e2 81 80 00 {both}"
     expect master.ask("c2 00") == ""
     expect master.ask("c3 {poll}") == "c3 81 80 00"
-    expect Master { connection: "b", address: 2 }.ask("c0 {poll}") == "e0 81 80 00 {both}"
+    expect second_master().ask("c0 {poll}") == "e0 81 80 00 {both}"
   })
 }
 
 test "a gate obeys the master that selected it, in real time" with scenarios {
   with_server(() => {
     trainee = Master {}
-    other = Master { connection: "b", address: 2 }
+    other = second_master()
     expect trainee.ask("c0 03 {gate_1_to_5} 00").ends_with("{gate_1_to_5} 00")
     expect other.ask("c1 04 {gate_1_to_5} 00").ends_with("{gate_1_to_5} 02")
     expect other.ask("c2 {read_opening}") == "c2 81 80 00 1e 04 01 03 00 03 00 00 00"
@@ -260,7 +263,7 @@ test "a damaged operate does nothing, and its retransmission works" with scenari
 
 test "when three connections operate at once, only the one that selected succeeds" with scenarios {
   with_server(() => {
-    masters = [Master { connection: "old" }, Master {}, Master { connection: "b", address: 2 }]
+    masters = [Master { connection: "old" }, Master {}, second_master()]
     for master in masters[..2] { _ = master.ask("c0 03 {gate_1_to_5} 00") }
 
     replies = simulate(only: [], () => tasks.map(masters, it => it.ask("c1 04 {gate_1_to_5} 00")))
@@ -326,8 +329,6 @@ test "a master may poll every 10 minutes, and pause for 30 seconds after each by
 }
 
 // ## The instructor's console
-
-fn type_line(line: Str) -> Text { send("instructor", "{line}\n").utf8_lossy() }
 
 test "the console does nothing for someone without the token" with scenarios {
   with_server(samples.scenario(), has_console: true, () => {
@@ -434,7 +435,7 @@ fn collect_events(master: Master, sequence: Int) -> List<u8> {
 
 test "masters that poll while the instructor acts each get every event once" with scenarios {
   with_instructor(samples.two_masters(), () => {
-    masters = [Master {}, Master { connection: "b", address: 2 }]
+    masters = [Master {}, second_master()]
     (_, early) = simulate(
       only: [],
       () => tasks.all(
@@ -452,23 +453,6 @@ test "masters that poll while the instructor acts each get every event once" wit
 }
 
 // ## A command that's sent again
-
-fn instruct(lines: [Str]) {
-  for line in lines { expect type_line(line) == "ok\n" }
-}
-
-fn second_master() -> Master { Master { connection: "b", address: 2 } }
-
-// Sends a select or an operate, checks that it's echoed, and returns its status.
-fn status_of(header: Str, control: Str, master: Master = Master {}) -> Text {
-  reply = master.ask("{header} {control} 00")
-  expect reply[..5] == "{header[..2]} 81" and reply[12..reply.size - 3] == control
-  reply.last_bytes(2)
-}
-
-fn status_line(start: Str) -> Text {
-  type_line("status").lines().first_where(it => it.starts_with(start)) else panic("no such line")
-}
 
 fn is_gate_2_moving() -> Bool { status_line("gate 2:").contains("moving") }
 
@@ -530,29 +514,6 @@ test "a command that was refused is refused again when it's resent after a repai
 
 // ## Room for each class
 
-const all_classes = "3c 02 06 3c 03 06 3c 04 06"
-
-// Polls, and lists the events and any overflow, as in "analog 1 = 1000, binary 23 = 1, overflow".
-fn poll_for(classes: Str, sequence: Int, master: Master = Master {}) -> Text {
-  response = hex.bytes(master.ask("c{sequence} 01 {classes}"))
-  var input = cursor.new(response[4..]), seen = List<Text>()
-  while not input.is_at_end() {
-    header = hex.text(input.bytes(3))
-    expect header is "02 02 28" | "20 03 28"
-    for _ in 0..input.le16() {
-      (index, flags) = (input.le16(), input.u8())
-      is_binary = header == "02 02 28"
-      seen.push(
-        if is_binary { "binary {index} = {flags >> 7}" } else { "analog {index} = {input.le32()}" }
-      )
-      _ = input.bytes(6)
-    }
-  }
-
-  if (response[3] & 0x08) != 0 { seen.push("overflow") }
-  seen.join(", ")
-}
-
 const three_inflows = "analog 1 = 1000, analog 1 = 2000, analog 1 = 3000"
 
 test "readings don't crowd out an alarm, and the overflow lasts while they're unread"
@@ -598,13 +559,6 @@ test "a class is only full for the master that hasn't collected it" with scenari
 }
 
 // ## The clock
-
-fn clock_line() -> Text { status_line("clock ") }
-
-fn exercise_time() -> Duration {
-  seconds = Seconds.read(clock_line().words().list()[1]) else panic("that isn't a time")
-  100ms * seconds.units
-}
 
 // Checks the time that passes from one reading of the clock to the next, to within a step.
 fn expect_speed(speed: Int, meanwhile: fn()) {
@@ -705,14 +659,6 @@ test "a bad clock command says what's allowed, and changes nothing" with scenari
   })
 }
 
-fn colleague_types(text: Str) -> Text { send("colleague", text).utf8_lossy() }
-
-// A second instructor begins this, on the connection "colleague".
-fn begin_long_advance() {
-  connect_to("colleague", console_port)
-  expect colleague_types("{token}\nadvance 86400\n") == "ok\n"
-}
-
 test "others are answered during an advance, and can end it and begin their own" with scenarios {
   set_time_limit(120s)
   with_instructor(samples.still_lake(), () => {
@@ -726,14 +672,14 @@ test "others are answered during an advance, and can end it and begin their own"
         .lines()
         .first_where(it => it.contains("paused"))
       else panic("it didn't pause")
-    expect colleague_types("") == "{ended_at}\nok\n"
+    expect type_on("colleague", "") == "{ended_at}\nok\n"
   })
 }
 
 test "an advance is ended by a pause that's the next line on its own console" with scenarios {
   with_instructor(samples.still_lake(), () => {
     begin_long_advance()
-    replies = colleague_types("pause\r\n")
+    replies = type_on("colleague", "pause\r\n")
     expect replies == "{clock_line()}\nok\nok\n" and exercise_time() < 24h
   })
 }
@@ -744,7 +690,7 @@ test "blank lines don't keep a pause from ending an advance, and still get their
     with scenarios {
   with_instructor(samples.still_lake(), () => {
     begin_long_advance()
-    replies = colleague_types("\n  \r\npause\n")
+    replies = type_on("colleague", "\n  \r\npause\n")
     expect replies == "{clock_line()}\nok\n{not_a_command}{not_a_command}ok\n"
     expect exercise_time() < 24h
   })
@@ -775,12 +721,6 @@ test "the help lists the clock's commands and the debrief" with scenarios {
   with_instructor(samples.calm_dam(), () => {
     expect type_line("help").contains("pause\nresume\nspeed N\nadvance SECONDS\ndebrief\n")
   })
-}
-
-// Returns a reply's lines before its `ok`, however long it takes.
-fn answer_to(command: Str) -> List<Text> {
-  reply = write_bytes("instructor", "{command}\n", 1m).bytes().utf8_lossy()
-  (reply.strip_suffix("ok\n") else panic("that was refused")).lines().map(line => "{line}")
 }
 
 const flood_debrief: List<Text> = [
@@ -814,7 +754,7 @@ test "the debrief keeps the latest 10,000 lines, and counts the rest" with scena
   with_instructor(samples.still_lake(), () => {
     for command in ["level 108", "advance 12.5", "level 106"] { _ = answer_to(command) }
     for _ in 0..10 {
-      expect send("instructor", "inflow 0\n".repeat(1000)) == "ok\n".repeat(1000)
+      expect type_on("instructor", "inflow 0\n".repeat(1000)) == "ok\n".repeat(1000)
     }
 
     summary = "peak 108.000 m at 0.0 s, high 12.5 s, overtopping 0.0 s"
@@ -826,7 +766,7 @@ test "the debrief keeps the latest 10,000 lines, and counts the rest" with scena
 test "a gate that's ordered in a pause travels when time does, and a resent order has no line"
     with scenarios {
   with_instructor(samples.still_lake(), () => {
-    third = Master { connection: "c", address: 3 }
+    third = third_master()
     read_gate_2 = "c1 01 1e 04 00 05 05"
     expect status_of("c3 03", gate_2_to_50) == "00" and status_of("c4 04", gate_2_to_50) == "00"
     wait(1s)
@@ -905,17 +845,6 @@ test "a script's pause ends an advance, and the entries beside it still run" wit
 }
 
 // ## The same lesson at any pace
-
-// Collects and confirms all of master 1's events.
-fn drain_events() -> List<Text> {
-  var seen = List<Text>()
-  loop {
-    batch = poll_for(all_classes, 0)
-    if batch.is_empty() { return seen }
-    for event in batch.split_text(", ") { seen.push(event) }
-    _ = Master {}.ask("c0 00")
-  }
-}
 
 // Compares all of master 1's events with that station's, apart from their times.
 fn expect_events_of(station: Outstation) {
@@ -1131,7 +1060,7 @@ test "each timeout has a line in the debrief, even if it's the same" with scenar
   with_instructor(samples.still_lake(), () => {
     expect type_line("advance 12.5\ntimeout 1\ntimeout 1").lines()
       == ["clock 12.5 s, paused, speed 1", "ok", "ok", "ok"]
-    third = Master { connection: "c", address: 3 }
+    third = third_master()
     expect status_of("c0 03", press(2, :open), third) == "00"
     wait(2s)
     expect status_of("c1 04", press(2, :open), third) == "01"
@@ -1195,12 +1124,6 @@ test "masters that select just as the timeout changes get the new one, in any or
 }
 
 // ## Water that adds up
-
-// Reads an analog input as master 1.
-fn gauge(index: u8) -> u32 {
-  range = hex.text([index, index])
-  hex.bytes(Master {}.ask("c0 01 1e 01 00 {range}")).le32(12) else panic("there's no such input")
-}
 
 test "the total outflow counts a flood that runs over the dam" with scenarios {
   with_instructor(samples.held_flood(), () => {
