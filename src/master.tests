@@ -86,3 +86,16 @@ pub fn drain_events() -> List<Text> {
     _ = Master {}.ask("c0 00")
   }
 }
+
+// ## Below the application layer
+
+// Sends bytes on the named connection, which stays open, and returns what arrives.
+pub fn send(connection: Str, bytes: [u8]) -> List<u8> {
+  write_bytes(connection, bytes, 200ms).bytes()
+}
+
+pub fn status_request(to: u16 = 10, from: u16 = 1) -> List<u8> {
+  Frame { control: 0xc9, destination: to, source: from }.encode()
+}
+
+pub fn status_reply() -> List<u8> { Frame { control: 0x0b, destination: 1, source: 10 }.encode() }
