@@ -47,6 +47,23 @@ pub fn held_flood() -> Scenario {
   held
 }
 
+// Its debrief after 1,500 s, if nobody acts.
+pub const flood_debrief: List<Text> = [
+  "60.0 script inflow 400.0",
+  "120.0 script fault 2 jam",
+  "240.0 script inflow 900.0",
+  "420.0 script fault 1 sensor",
+  "420.0 alarm gate 1 sensor on",
+  "456.1 alarm lake high on",
+  "600.0 script fault 3 power",
+  "600.0 alarm gate 3 power on",
+  "780.0 script repair 3 power",
+  "780.0 alarm gate 3 power off",
+  "1200.0 script repair 2 jam",
+  "1336.8 alarm lake overtopping on",
+  "peak 110.000 m at 1336.8 s, high 1043.9 s, overtopping 163.2 s",
+]
+
 // That dam with closed gates, no inflow, and a script that only holds the start.
 pub fn still_lake(select_timeout: Timeout = 10) -> Scenario {
   var still = flood()
