@@ -1,8 +1,9 @@
-// These tests run the real main on a simulated network and clock.
+// A scene runs the real main on a simulated network and clock. This file starts it for every scene,
+// and tests starting and stopping. Each other subject has a file in scenes/.
 import json
 import server/scenarios { checkpoint, connect_to, run_command, send_sigterm }
-import ./instructor { answer_to, begin_long_advance, console_port, instruct, token }
-import ./master { drain_events, gauge, send, status_reply, status_request }
+import ./instructor { begin_long_advance, console_port, instruct, token }
+import ./master { send, status_reply, status_request }
 import ./samples
 
 fn flags(has_console: Bool) -> Text {
@@ -49,79 +50,18 @@ pub fn refusal_of(file: Str, has_console: Bool = false) -> Text {
   said
 }
 
-test "a shutdown doesn't wait for an idle master" with scenarios {
-  with_server(() => {
-    expect send("a", status_request()) == status_reply()
-    since = checkpoint()
-    send_sigterm()
-    expect since.exit_codes() == [0]
-    expect checkpoint().at - since.at < 1000
-  })
-}
+// ## Refusing to start
 
 test "a mistake in the scenario is named, and the server doesn't start" with scenarios {
   file = samples.scenario_json().replace(`"area_km2": 1`, `"area_km2": -1`)
   expect refusal_of(file) == "error: \"dam.json\":1: area_km2: must be more than 0\n"
 }
 
-// ## The instructor's console
-
-test "there's no console without a token" with scenarios {
-  expect refusal_of(samples.scenario_json(), has_console: true).contains("INSTRUCTOR_TOKEN")
-}
-
-// ## The clock
-
 test "a script can't resume, advance, debrief or set the timeout" with scenarios {
   action = each("resume", "advance 1", "debrief", "timeout 5")
   file = samples.scenario_json("\"script\": [\{ \"at_seconds\": 1, \"action\": \"{action}\" }]")
   expect refusal_of(file).contains("`pause` or `speed N`")
 }
-
-test "a shutdown doesn't wait for an advance" with scenarios {
-  with_instructor(samples.still_lake(), () => {
-    begin_long_advance()
-    since = checkpoint()
-    send_sigterm()
-    expect since.exit_codes() == [0]
-    expect checkpoint().at - since.at < 1000
-  })
-}
-
-// ## Water that adds up
-
-test "the total outflow counts a flood that runs over the dam" with scenarios {
-  with_instructor(samples.held_flood(), () => {
-    _ = answer_to("advance 1700")
-    expect [gauge(0), gauge(1), gauge(2), gauge(4)] == [110_000, 9000, 9000, 528]
-    expect answer_to("status")[0]
-      == "time 1700 s, lake 110.000 m, inflow 900.0 m3/s, outflow 900.0 m3/s"
-
-    _ = answer_to("advance 100")
-    expect [gauge(1), gauge(2)] == [2500, 2500]
-    expect drain_events().filter(event => event.starts_with("analog 2 ")).last_items(2)
-      == ["analog 2 = 9000", "analog 2 = 2500"]
-  })
-}
-
-test "at the top of the dam, the total outflow is the inflow or the gates' flow, whichever is more"
-    with scenarios {
-  var exercise = samples.still_lake()
-  exercise.gates[0].open_percent = 100
-  with_instructor(exercise, () => {
-    for (command, total, through_gate) in [
-      ("level 110", 4850, 4850),
-      ("inflow 300", 4850, 4850),
-      ("inflow 600", 6000, 4850),
-      ("level 109", 4525, 4525),
-    ] {
-      instruct([command])
-      expect gauge(2) == total and gauge(4) == through_gate
-    }
-  })
-}
-
-// ## The sill
 
 test "a scenario with a flow in its first row is refused" with scenarios {
   (good, bad) = each(
@@ -132,10 +72,28 @@ test "a scenario with a flow in its first row is refused" with scenarios {
   expect refusal_of(file).contains("the first row is the sill, so its flows must be 0")
 }
 
-test "above the sill, even a closed gate may pass water" with scenarios {
-  exercise = json.encode(samples.still_lake()).replace("[0,132,", "[1,132,")
-  with_instructor(json.decode_strict<Scenario>(exercise), () => {
-    instruct(["level 110"])
-    expect gauge(4) == 10
+test "there's no console without a token" with scenarios {
+  expect refusal_of(samples.scenario_json(), has_console: true).contains("INSTRUCTOR_TOKEN")
+}
+
+// ## Stopping
+
+test "a shutdown doesn't wait for an idle master" with scenarios {
+  with_server(() => {
+    expect send("a", status_request()) == status_reply()
+    since = checkpoint()
+    send_sigterm()
+    expect since.exit_codes() == [0]
+    expect checkpoint().at - since.at < 1000
+  })
+}
+
+test "a shutdown doesn't wait for an advance" with scenarios {
+  with_instructor(samples.still_lake(), () => {
+    begin_long_advance()
+    since = checkpoint()
+    send_sigterm()
+    expect since.exit_codes() == [0]
+    expect checkpoint().at - since.at < 1000
   })
 }
