@@ -3,7 +3,7 @@
 import json
 import server/scenarios { checkpoint, connect_to, run_command, send_sigterm }
 import ./instructor { begin_long_advance, console_port, instruct, token }
-import ./master { send, status_reply, status_request }
+import ./master { Master, send, status_reply, status_request }
 import ./samples
 
 fn flags(has_console: Bool) -> Text {
@@ -57,6 +57,27 @@ test "a mistake in the scenario is named, and the server doesn't start" with sce
   expect refusal_of(file) == "error: \"dam.json\":1: area_km2: must be more than 0\n"
 }
 
+test "a length of time must be in tenths, and a timeout more than 0" with scenarios {
+  (good, bad, words) = each(
+    (
+      `"select_timeout_seconds":10.0`,
+      `"select_timeout_seconds":0`,
+      "select_timeout_seconds: must be more than 0",
+    ),
+    (
+      `"select_timeout_seconds":10.0`,
+      `"select_timeout_seconds":0.05`,
+      "select_timeout_seconds must have at most 1 digits after the point",
+    ),
+    (
+      `"at_seconds":0.0`,
+      `"at_seconds":0.05`,
+      "at_seconds must have at most 1 digits after the point",
+    ),
+  )
+  expect refusal_of(json.encode(samples.still_lake()).replace(good, bad)).contains(words)
+}
+
 test "a script can't resume, advance, debrief or set the timeout" with scenarios {
   action = each("resume", "advance 1", "debrief", "timeout 5")
   file = samples.scenario_json("\"script\": [\{ \"at_seconds\": 1, \"action\": \"{action}\" }]")
@@ -74,6 +95,16 @@ test "a scenario with a flow in its first row is refused" with scenarios {
 
 test "there's no console without a token" with scenarios {
   expect refusal_of(samples.scenario_json(), has_console: true).contains("INSTRUCTOR_TOKEN")
+}
+
+test "a second copy can't take either address, and the first carries on" with scenarios {
+  (listen, console) = each((8090, 9001), (8091, console_port))
+  with_instructor(samples.still_lake(), () => {
+    addresses = "--listen 127.0.0.1:{listen} --console 127.0.0.1:{console}"
+    second = run_command("{addresses} --scenario dam.json")
+    expect second.exit_code == 1 and second.stderr.contains("already in use")
+    expect Master {}.ask("c0 15") == "c0 81 80 00"
+  })
 }
 
 // ## Stopping

@@ -9,9 +9,9 @@ import ../instructor {
   type_on,
 }
 import ../main { with_instructor, with_server }
-import ../master { Master, drain_events, second_master, status_of, third_master }
+import ../master { Master, drain_events, gauge, second_master, status_of, third_master }
 import ../outstation { Outstation }
-import ../requests { gate_1_to_5, gate_2_to_50, press, read_opening, set_gate }
+import ../requests { gate_1_to_5, gate_1_to_50, gate_2_to_50, press, read_opening, set_gate }
 import ../rig { Rig }
 import ../samples { flood_debrief, still_summary }
 import ../scenario { Action, Cue, Scenario, Tenths }
@@ -124,6 +124,18 @@ test "a script holds the start, and stops the clock after all its entries for th
     wait(2s)
     expect clock_line() == "clock 20.0 s, paused, speed 5"
     expect status_line("gate 2:").ends_with("fault jam")
+  })
+}
+
+test "with no console, a script's pause holds for good, though a gate takes its order"
+    with scenarios {
+  with_server(samples.still_lake(), () => {
+    for header in ["c0 03", "c1 04"] { expect status_of(header, gate_1_to_50) == "00" }
+
+    wait(3s)
+    expect Master {}.ask("c2 01 01 02 00 02 02").ends_with("02 00 81")
+    expect hex.bytes(Master {}.ask("c3 01 28 02 00 00 00")).le16(12) == 500
+    expect gauge(3) == 0
   })
 }
 

@@ -30,6 +30,20 @@ test "noise, damaged frames and other stations' frames are skipped" with scenari
   })
 }
 
+test "a frame that's cut short takes the requests behind it as its missing bytes" with scenarios {
+  longest = Frame { control: 0xc4, destination: 10, source: 1, payload: List.filled(250, u8(0)) }
+  read_all = "c0 01 3c 01 06"
+  with_server(samples.still_lake(), () => {
+    usual = Master {}.ask(read_all)
+    expect usual.starts_with("c0 81 80 00 01 02") and Master {}.frames(read_all)[0].size == 18
+
+    expect send("a", longest.encode()[..10]) == []
+    for _ in 0..16 { expect Master {}.ask(read_all) == "" }
+
+    expect Master {}.ask(read_all) == usual
+  })
+}
+
 test "a request may come in several segments" with scenarios {
   with_server(() => {
     request = "c0 01" + " 1e 01 00 00 00".repeat(100)

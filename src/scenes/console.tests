@@ -57,14 +57,24 @@ test "a guess that's too long closes the console" with scenarios {
 
 // ## Help, status and mistakes
 
-test "the help lists the clock's commands and the debrief" with scenarios {
-  with_instructor(samples.calm_dam(), () => {
-    expect type_line("help").contains("pause\nresume\nspeed N\nadvance SECONDS\ndebrief\n")
+test "the help lists every command" with scenarios {
+  with_instructor(samples.still_lake(), () => {
+    expect type_line("help").lines() == [
+      "status",
+      "fault GATE jam|power|local|sensor",
+      "repair GATE jam|power|local|sensor",
+      "inflow M3S",
+      "level METERS",
+      "timeout SECONDS",
+      "pause",
+      "resume",
+      "speed N",
+      "advance SECONDS",
+      "debrief",
+      "quit",
+      "ok",
+    ]
   })
-}
-
-test "the help lists the timeout" with scenarios {
-  with_instructor(samples.calm_dam(), () => { expect answer_to("help").has("timeout SECONDS") })
 }
 
 test "the status shows what the instructor and the trainee have done" with scenarios {
@@ -97,6 +107,21 @@ test "a mistake at the console is explained, and the instructor can go on" with 
     expect type_line("open 1") == "error: that isn't a command; try `help`\n"
     expect type_line("help").contains("inflow M3S\n")
     expect write_bytes("instructor", "quit\n", 5s).is_closed()
+  })
+}
+
+test "a line that's nearly a command does nothing, but white space doesn't matter" with scenarios {
+  with_instructor(samples.still_lake(), () => {
+    before = type_line("status\ndebrief")
+    for line in [
+      "help me", "status now", "debrief 1", "resume now", "quit now", "Status", "timeouts 5",
+    ] {
+      expect type_line(line) == not_a_command
+    }
+
+    expect type_line("status\ndebrief") == before
+    instruct(["  timeout \t 5 "])
+    expect status_line("select ") == "select timeout 5.0 s"
   })
 }
 
@@ -205,6 +230,14 @@ test "an advance runs just that far, and the commands behind it wait their turn"
       == ["clock 12.5 s, paused, speed 1", "ok", "ok", "clock 12.6 s, paused, speed 3", "ok"]
     wait(2s)
     expect clock_line() == "clock 12.6 s, paused, speed 3"
+  })
+}
+
+test "a timeout behind an advance is set when that ends" with scenarios {
+  with_instructor(samples.still_lake(), () => {
+    expect pipe("{token}\nadvance 3600\ntimeout 5\n")
+      == "ok\nclock 3600.0 s, paused, speed 1\nok\nok\n"
+    expect answer_to("debrief") == ["3600.0 instructor timeout 5.0", still_summary]
   })
 }
 

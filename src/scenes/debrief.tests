@@ -1,9 +1,9 @@
 // What the debrief lists.
 import tasks
 import server/scenarios { wait }
-import ../instructor { answer_to, clock_line, type_line, type_on }
+import ../instructor { answer_to, instruct, clock_line, status_line, type_line, type_on }
 import ../main { with_instructor }
-import ../master { Master, second_master, status_of, third_master }
+import ../master { Master, poll_for, second_master, status_of, third_master }
 import ../requests { gate_2_to_50, press, set_gate }
 import ../samples { flood_debrief, still_summary }
 
@@ -50,6 +50,22 @@ test "refused controls are in the debrief, but not a refused instruction or a cu
       "0.0 master 2 direct gate 1 to 90.0% NOT_SUPPORTED",
       still_summary,
     ]
+  })
+}
+
+test "the last of 64 gates has its own alarms, which the debrief names" with scenarios {
+  var exercise = samples.still_lake()
+  exercise.gates = List.filled(64, exercise.gates[0])
+  with_instructor(exercise, () => {
+    for header in ["c0 03", "c1 04"] { expect status_of(header, set_gate(64, 500)) == "00" }
+
+    instruct(["fault 64 jam", "fault 64 sensor", "fault 64 local", "fault 64 power"])
+    expect poll_for("3c 02 06", 2)
+      == "binary 510 = 1, binary 513 = 1, binary 512 = 1, binary 511 = 1"
+    expect answer_to("debrief").filter(line => line.contains("alarm"))
+      == ["stalled", "sensor", "local", "power"].map(name => "0.0 alarm gate 64 {name} on")
+    expect status_line("gate 64:")
+      == "gate 64: 0.0% open, 0.0 m3/s, fault jam, fault power, fault local, fault sensor"
   })
 }
 
