@@ -11,7 +11,8 @@ import ./instruction { Instruction }
 import ./link { Address }
 import ./outstation { Outstation, Shared }
 import ./pacing
-import ./scenario { Tenths, Timeout }
+import ./scenario { Timeout }
+import ./seconds { Seconds }
 import ./session { Session }
 
 const max_line_size = 1024
@@ -135,7 +136,7 @@ fn set_select_timeout(arguments: [Str]) -> Text {
 
 fn read_timeout(arguments: [Str]) -> Timeout? {
   [word] = arguments else return none
-  seconds = try Tenths.read(word)
+  seconds = try Seconds.read(word)
   if 0.1 <= seconds <= 3600 { seconds } else { none }
 }
 

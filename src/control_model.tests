@@ -3,7 +3,7 @@
 // debrief.
 import ./gate { Fault }
 import ./rig { Rig, Who }
-import ./scenario { Tenths }
+import ./seconds { Seconds }
 
 // ## Commands
 
@@ -233,7 +233,7 @@ fn World.age_choices(edit self, seconds: Int) {
 }
 
 fn World.set_timeout(edit self, seconds: Patience) {
-  @rig.set_timeout(Tenths.units(10 * seconds))
+  @rig.set_timeout(Seconds(seconds))
   @note("instructor timeout {seconds}.0")
   @timeout_seconds = seconds
   @age_choices(0)

@@ -2,7 +2,6 @@
 import shared_state { Table, Visitor }
 import ./application { Function, Reply, Request }
 import ./controls { Control, Status }
-import ./exercise_clock { in_seconds }
 import ./gate
 import ./instruction { Instruction }
 import ./link { Address }
@@ -10,6 +9,7 @@ import ./plant { Plant }
 import ./points { Point }
 import ./rating { Meters }
 import ./scenario { Timeout }
+import ./seconds { in_seconds }
 
 const max_lines = 10_000
 

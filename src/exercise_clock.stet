@@ -1,13 +1,9 @@
 // The exercise's own time, and how the instructor has set it to pass.
 import ./gate
+import ./seconds { Seconds, in_seconds }
 
 // How many exercise seconds there are in a real one.
 pub type Speed = Int where 1 <= it <= 100
-
-pub type Seconds = Decimal(1)
-
-// Exercise time only comes in whole steps, so nothing is rounded.
-pub fn in_seconds(time: Duration) -> Seconds { Seconds.units(time / 100ms) }
 
 pub type Span = Seconds where 0.1 <= it <= 86_400
 
@@ -75,7 +71,7 @@ pub fn ExerciseClock.obey(edit self, command: Command) fails Mistake {
       @resumes += 1
     }
     (:advance(_), :running) => fail Mistake.not_paused
-    (:advance(span), :paused) => @mode = :advancing(@elapsed + 100ms * span.units)
+    (:advance(span), :paused) => @mode = :advancing(@elapsed + span.duration())
   }
 }
 

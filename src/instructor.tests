@@ -1,6 +1,6 @@
 // Plays an instructor at the console, in scenes.
 import server/scenarios { connect_to, write_bytes }
-import ./exercise_clock { Seconds }
+import ./seconds { Seconds }
 
 pub const token = "0123456789abcdef0123456789abcdef"
 pub const console_port = 9000
@@ -31,7 +31,7 @@ pub fn clock_line() -> Text { status_line("clock ") }
 
 pub fn exercise_time() -> Duration {
   seconds = Seconds.read(clock_line().words().list()[1]) else panic("that isn't a time")
-  100ms * seconds.units
+  seconds.duration()
 }
 
 // A second instructor begins this, on the connection "colleague".

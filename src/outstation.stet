@@ -118,11 +118,12 @@ pub fn Outstation.step(edit self, time: Moment) {
   claim if is_paused { identical(self, old self) }
   claim if not is_paused and @cues_done == old @cues_done { @has_reported(old self, time, none) }
 
-  // A gate moves at its full speed, and the script only halts it by a fault of its own that's due.
+  // A step is 100 ms of exercise time, and runs the cues that are due.
   claim if not is_paused {
     @clock.elapsed == old @clock.elapsed + 100ms and @has_run_cues_since(old @cues_done)
   }
 
+  // A gate moves at its full speed, and the script only halts it by a fault of its own that's due.
   claim is_paused or every i in 0..@plant.gates.size {
     @plant.gates[i].kept_pace_from((old @plant.gates)[i], @has_cued_halt(i, old @cues_done))
   }
@@ -141,7 +142,8 @@ pub fn Outstation.set_clock(edit self, command: Command) fails Mistake {
   @clock.obey(command)
 }
 
-fn Outstation.select_timeout(self) -> Duration { 100ms * @select_timeout_seconds.units }
+// For claims, which check `Seconds.duration` and so mustn't call it.
+spec fn length_of(timeout: Timeout) -> Duration { 1s / 10 * timeout.units }
 
 spec fn Outstation.has_retimed(
   self,
@@ -163,7 +165,7 @@ pub fn Outstation.set_select_timeout(edit self, seconds: Timeout, now: Monotonic
     debrief: @debrief,
   })
 
-  claim every master in @masters { @has_retimed(master, 100ms * seconds.units, now, old self) }
+  claim every master in @masters { @has_retimed(master, length_of(seconds), now, old self) }
 
   // Nobody gains or loses an event, and no operate that would be refused now can work later.
   claim every master in @masters {
@@ -179,7 +181,7 @@ pub fn Outstation.set_select_timeout(edit self, seconds: Timeout, now: Monotonic
   }
 
   @select_timeout_seconds = seconds
-  timeout = @select_timeout()
+  timeout = @select_timeout_seconds.duration()
   for master in @masters {
     invariant every other in @masters {
       if _rest.has(other) {
@@ -317,7 +319,7 @@ pub fn Outstation.handle(
       connection,
       request,
       now,
-      timeout: 100ms * (old @select_timeout_seconds).units,
+      timeout: length_of(old @select_timeout_seconds),
       response: result,
       before,
       after,
@@ -353,7 +355,7 @@ pub fn Outstation.handle(
   }
 
   gates = copy @plant.gates
-  timeout = @select_timeout()
+  timeout = @select_timeout_seconds.duration()
   is_resent = @sessions.at(master).is_resent_command(connection, request)
   response = @sessions.at_to_edit(master).take_turn(connection, request, edit @plant, now, timeout)
   if not is_resent and response is some(sent) {

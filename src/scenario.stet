@@ -5,13 +5,13 @@ import ./gate { Opening, Speed }
 import ./instruction { Instruction }
 import ./link { Address }
 import ./rating { Flow, Meters, Rating }
+import ./seconds { Seconds }
 
 pub const max_gates = 64
 pub const max_masters = 64
 
-pub type Tenths = Decimal(1)
-pub type Thousandths = Decimal(3)
-pub type OpenPercent = Tenths where 0 <= it <= 100
+pub type Percent = Decimal(1)
+pub type OpenPercent = Percent where 0 <= it <= 100
 pub type Area = F64 where it > 0.0, "must be more than 0"
 
 pub data Lake { area_km2: Area, level_m: Meters, alarm_level_m: Meters, inflow_m3s: Flow }
@@ -20,7 +20,7 @@ pub data GateSetup { percent_per_minute: Speed, open_percent: OpenPercent = 0 }
 
 pub fn GateSetup.opening(self) -> Opening { @open_percent.units }
 
-pub type CueTime = Tenths where it >= 0
+pub type CueTime = Seconds where it >= 0
 
 // What a script may do. Only an instructor can start the clock again.
 pub type Action = instruct(Instruction) | pause | speed(exercise_clock.Speed)
@@ -54,17 +54,20 @@ fn Action.fits(self, gate_count: Int, rating: Rating) -> Bool {
 // Something that happens by itself, at a time that's counted from the start of the exercise.
 pub data Cue { at_seconds: CueTime, action: Action }
 
-pub fn Cue.time(self) -> Duration { 100ms * @at_seconds.units }
+pub fn Cue.time(self) -> Duration { @at_seconds.duration() }
+
+pub type LevelChange = Decimal(3)  // in meters
+pub type FlowChange = Decimal(1)   // in cubic meters a second
 
 // How far an analog input has to move from its last event to have another. Each has the same places
 // as its point.
 pub data Deadbands {
-  level_m: Thousandths = 0.01,
+  level_m: LevelChange = 0.01,
   open_percent: OpenPercent = 1,
-  flow_m3s: Tenths = 1,
+  flow_m3s: FlowChange = 1,
 } where level_m >= 0 and flow_m3s >= 0, "can't be negative"
 
-pub type Timeout = Tenths where it > 0, "must be more than 0"
+pub type Timeout = Seconds where it > 0, "must be more than 0"
 pub type QueueSize = Int where 1 <= it <= 10_000
 
 pub data Dnp3 {

@@ -1,6 +1,6 @@
 // The exercise's clock, and that a lesson is the same at any pace.
 import server/scenarios { close, main_host, wait }
-import ../exercise_clock { Seconds, Speed }
+import ../exercise_clock { Speed }
 import ../gate { Fault, Opening }
 import ../hex
 import ../instruction { Instruction }
@@ -14,7 +14,8 @@ import ../outstation { Outstation }
 import ../requests { gate_1_to_5, gate_1_to_50, gate_2_to_50, press, read_opening, set_gate }
 import ../rig { Rig }
 import ../samples { flood_debrief, still_summary }
-import ../scenario { Action, Cue, Scenario, Tenths }
+import ../scenario { Action, Cue, Scenario }
+import ../seconds { Seconds }
 
 // ## Running and pausing
 
@@ -268,7 +269,7 @@ test "however a lesson is paced, it has the same dam, debrief and events" (lesso
   for (_, gap, way) in lesson {
     steps += gap
     if way is :at_speed(_) {
-      exercise.script.push(Cue { at_seconds: Tenths.units(steps), action: :pause })
+      exercise.script.push(Cue { at_seconds: Seconds.units(steps), action: :pause })
     }
   }
 

@@ -6,14 +6,14 @@ import ../main { with_instructor, with_server }
 import ../master { Master, second_master, status_of }
 import ../requests { gate_1_to_5, gate_1_to_50, gate_2_to_10, gate_2_to_50, press }
 import ../samples { still_summary }
-import ../scenario { Tenths }
+import ../seconds { Seconds }
 
 // ## In the status
 
 test "the status has the scenario's timeout just before the clock, however long it is"
     with scenarios {
   shown = each("0.1", "10.0", "7200.5", "900000000000000000.0")
-  select_timeout = Tenths.read(shown) else panic("that isn't a time")
+  select_timeout = Seconds.read(shown) else panic("that isn't a time")
   with_instructor(samples.still_lake(select_timeout), () => {
     expect answer_to("status").last_items(2)
       == ["select timeout {shown} s", "clock 0.0 s, paused, speed 1"]
@@ -95,7 +95,7 @@ test "a longer timeout doesn't revive a selection that ran out, or was cut short
 test "masters that select just as the timeout changes get the new one, in any order"
     with scenarios {
   (at_first, command, status) = each((2, "timeout 60", "00"), (10, "timeout 1", "01"))
-  with_instructor(samples.still_lake(select_timeout: Tenths.units(10 * at_first)), () => {
+  with_instructor(samples.still_lake(select_timeout: Seconds(at_first)), () => {
     masters = [Master {}, second_master()]
     _ = simulate(
       only: [],
