@@ -3,11 +3,11 @@ import ./gate
 import ./seconds { Seconds, in_seconds }
 
 // How many exercise seconds there are in a real one.
-pub type Speed = Int where 1 <= it <= 100
+pub type ClockSpeed = Int where 1 <= it <= 100
 
 pub type Span = Seconds where 0.1 <= it <= 86_400
 
-pub type Command = pause | resume | speed(Speed) | advance(Span)
+pub type Command = pause | resume | speed(ClockSpeed) | advance(Span)
 
 pub table Mistake | message: Str {
   bad_speed       | "the speed must be a whole number from 1 to 100"
@@ -29,7 +29,7 @@ pub fn read_command(text: Str) -> Command? fails Mistake {
   }
 }
 
-fn read_speed(word: Str) -> Speed? { Speed.of(try word.parse_digits(10)) }
+fn read_speed(word: Str) -> ClockSpeed? { ClockSpeed.of(try word.parse_digits(10)) }
 
 fn read_span(word: Str) -> Span? { Span.of(try Seconds.read(word)) }
 
@@ -38,7 +38,7 @@ pub type Mode = running | paused | advancing(until: Duration)
 pub type ExerciseClock {
   pub readonly elapsed: Duration = 0s,
   pub readonly mode: Mode = :running,
-  pub readonly speed: Speed = 1,
+  pub readonly speed: ClockSpeed = 1,
   pub readonly advances_ended: Size = 0,
   last_advance_end: Duration = 0s,
   resumes: Size = 0,
@@ -90,7 +90,7 @@ pub fn ExerciseClock.step(edit self) {
 }
 
 // A stretch of running at one speed. Even the briefest pause ends it.
-pub data Run { number: Size, speed: Speed }
+pub data Run { number: Size, speed: ClockSpeed }
 
 pub fn ExerciseClock.run(self) -> Run? {
   if @mode is :running { Run { number: @resumes, speed: @speed } } else { none }

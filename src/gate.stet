@@ -12,7 +12,7 @@ const units_per_tenth = fully_open / 1000
 pub type Position = Int where 0 <= it <= fully_open
 pub type Opening = Int where 0 <= it <= 1000  // in tenths of a percent
 pub type PercentPerMinute = Decimal(2)
-pub type Speed = PercentPerMinute where it > 0, "must be more than 0"
+pub type HoistSpeed = PercentPerMinute where it > 0, "must be more than 0"
 
 pub fn percent(opening: Opening) -> Text { "{opening / 10}.{opening % 10}%" }
 
@@ -27,7 +27,7 @@ pub type Fault =
 pub type Refusal = in_local | no_power
 
 pub type Gate {
-  pub readonly speed: Speed,
+  pub readonly speed: HoistSpeed,
   pub readonly position: Position,
   pub readonly target: Position,
   pub readonly is_jammed: Bool = false,
@@ -39,7 +39,7 @@ pub type Gate {
   // A gate that can't move has no order left, so no repair can set it moving.
   claim if @is_jammed or @is_local or not @has_power { @position == @target }
 
-pub fn Gate.new(speed: Speed, opening: Opening) -> Gate {
+pub fn Gate.new(speed: HoistSpeed, opening: Opening) -> Gate {
   claim result.is_at_rest() and result.opening() == opening
 
   Gate { speed, position: opening * units_per_tenth, target: opening * units_per_tenth }

@@ -1,7 +1,7 @@
 // The instructor's file, which describes the dam and the exercise. README.md lists its fields.
 import json { Json }
-import ./exercise_clock
-import ./gate { Opening, Speed }
+import ./exercise_clock { ClockSpeed }
+import ./gate { Opening, HoistSpeed }
 import ./instruction { Instruction }
 import ./link { Address }
 import ./rating { Flow, Meters, Rating }
@@ -16,14 +16,14 @@ pub type Area = F64 where it > 0.0, "must be more than 0"
 
 pub data Lake { area_km2: Area, level_m: Meters, alarm_level_m: Meters, inflow_m3s: Flow }
 
-pub data GateSetup { percent_per_minute: Speed, open_percent: OpenPercent = 0 }
+pub data GateSetup { percent_per_minute: HoistSpeed, open_percent: OpenPercent = 0 }
 
 pub fn GateSetup.opening(self) -> Opening { @open_percent.units }
 
 pub type CueTime = Seconds where it >= 0
 
 // What a script may do. Only an instructor can start the clock again.
-pub type Action = instruct(Instruction) | pause | speed(exercise_clock.Speed)
+pub type Action = instruct(Instruction) | pause | speed(ClockSpeed)
 
 pub Action is Shown, FromText {
   misfit = "must be `fault GATE KIND`, `repair GATE KIND`, `inflow M3S`, `level METERS`, `pause` or `speed N`, with N from 1 to 100"

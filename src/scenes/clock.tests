@@ -1,6 +1,6 @@
 // The exercise's clock, and that a lesson is the same at any pace.
 import server/scenarios { close, main_host, wait }
-import ../exercise_clock { Speed }
+import ../exercise_clock { ClockSpeed }
 import ../gate { Fault, Opening }
 import ../hex
 import ../instruction { Instruction }
@@ -225,7 +225,7 @@ test "the flood at speed 100 has the same debrief and events as when it's advanc
 }
 
 type Gap = Int where 1 <= it <= 12  // in steps
-type Way = at_once | by_steps | at_speed(Speed)
+type Way = at_once | by_steps | at_speed(ClockSpeed)
 type Deed = order(Opening) | fault(Fault) | repair(Fault) | flood | lower_lake
 type Lesson = List<(Deed, Gap, Way)> where it.size <= 12
 
