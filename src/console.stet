@@ -6,14 +6,12 @@ import server/auth_throttle
 import server/config
 import server/listener
 import ./exercise_clock { Command, Mistake }
-import ./gate { Gate, percent }
 import ./instruction { Instruction }
-import ./link { Address }
-import ./outstation { Outstation, Shared }
+import ./outstation { Shared }
 import ./pacing
 import ./scenario { Timeout }
 import ./seconds { Seconds }
-import ./session { Session }
+import ./status
 
 const max_line_size = 1024
 const too_long = "error: that line is too long\n"
@@ -98,7 +96,7 @@ fn refuse(edit connection: listener.Connection, error: Str) {
 fn reply_to(edit connection: listener.Connection, command: Str) -> Text {
   if command == "help" { return "{help}\nok" }
   if command == "status" {
-    return shared_state.read(Shared, station => status(station)) + "ok"
+    return shared_state.read(Shared, station => status.report(station)) + "ok"
   }
 
   if command == "debrief" {
@@ -179,38 +177,6 @@ fn next_command(input: [u8]) -> Text? {
   whole_lines = input[..try input.find_last('\n')].utf8_lossy()
   line = try whole_lines.split('\n').first_where(it => not it.is_blank())
   line.trim()
-}
-
-// Tells the truth, including what the trainees' points hide.
-fn status(station: Outstation) -> Text {
-  plant = station.plant
-  var text = "time {station.clock.elapsed.seconds()} s, lake {plant.level.to_fixed(3)} m, "
-  text.add("inflow {plant.inflow.to_fixed(1)} m3/s, outflow {plant.outflow().to_fixed(1)} m3/s\n")
-  for index, each_gate in plant.gates {
-    text.add(gate_line(index + 1, each_gate, plant.flow_through(each_gate)))
-  }
-
-  for master in station.sessions.keys().sorted() {
-    text.add(master_line(master, station.sessions.at(master)))
-  }
-
-  text.add("select timeout {station.select_timeout_seconds} s\n")
-  text + "{station.clock.line()}\n"
-}
-
-fn gate_line(number: Int, of: Gate, flow: F64) -> Text {
-  var parts: List<Text> = ["{percent(of.opening())} open", "{flow.to_fixed(1)} m3/s"]
-  if not of.is_at_rest() { parts.push("moving to {percent(of.target_opening())}") }
-  for fault in gate.Fault.all {
-    if of.has_fault(fault) { parts.push("fault {fault.name}") }
-  }
-
-  "gate {number}: {parts.join(", ")}\n"
-}
-
-fn master_line(master: Address, of: Session) -> Text {
-  overflow = if of.queue.has_overflowed() { ", overflowed" } else { "" }
-  "master {master}: {of.queue.size().with_noun("event", "events")} queued{overflow}\n"
 }
 
 pub fn send_goodbye(socket: net.Conn, reason: listener.EndReason) {
