@@ -1,35 +1,20 @@
 // Handles one connection from an instructor: a line with the token, and then a command on each
-// line.
+// line. command.stet says which commands there are.
 import net
 import shared_state
 import server/auth_throttle
 import server/config
 import server/listener
-import ./exercise_clock { Command, Mistake }
-import ./instruction { Instruction }
+import ./command { Command, Mistake }
+import ./exercise_clock { ClockCommand, ClockRefusal }
+import ./instruction { Misfit }
 import ./outstation { Shared }
 import ./pacing
-import ./scenario { Timeout }
-import ./seconds { Seconds }
 import ./status
 
 const max_line_size = 1024
-const too_long = "error: that line is too long\n"
-
-const help = """
-  status
-  fault GATE jam|power|local|sensor
-  repair GATE jam|power|local|sensor
-  inflow M3S
-  level METERS
-  timeout SECONDS
-  pause
-  resume
-  speed N
-  advance SECONDS
-  debrief
-  quit
-  """
+const ok_line = "ok\n"
+const too_long = "that line is too long"
 
 pub const options: listener.Options = listener.Options {
   idle_timeout: 30s,
@@ -51,17 +36,16 @@ pub fn handle_connection(edit connection: listener.Connection, tokens: config.To
   connection.mark_idle()
   token = connection.read_line(max_line_size).utf8_lossy()
   match auth_throttle.verify_token_text(connection.socket, token, tokens) {
-    :valid(_) => connection.send("ok\n")
-    :invalid => return connection.send("error: wrong token\n")
-    :try_later => return connection.send("error: try again later\n")
+    :valid(_) => connection.send(ok_line)
+    :invalid => return connection.send(error_line("wrong token"))
+    :try_later => return connection.send(error_line("try again later"))
   }
 
   connection.idle_timeout = forever  // An instructor may only watch for a long time.
   loop {
     line = read_command_line(edit connection)
-    if line.trim() == "quit" { return }
-    reply = reply_to(edit connection, line.trim())
-    connection.send("{reply}\n")
+    reply = reply_to(edit connection, line) else return
+    connection.send(reply)
   }
 }
 
@@ -78,7 +62,7 @@ fn read_command_line(edit connection: listener.Connection) -> Text {
 
       // What's left may have been cut short, as `level 108` is from `level 108.5`.
       if reason is :closed and not connection.buffered().utf8_lossy().is_blank() {
-        refuse(edit connection, "error: that line has no newline, so it wasn't run\n")
+        refuse(edit connection, "that line has no newline, so it wasn't run")
       }
 
       fail reason
@@ -87,62 +71,56 @@ fn read_command_line(edit connection: listener.Connection) -> Text {
 }
 
 // The error goes out whole, even if the connection ends next.
-fn refuse(edit connection: listener.Connection, error: Str) {
-  connection.send(error)
+fn refuse(edit connection: listener.Connection, message: Str) {
+  connection.send(error_line(message))
   connection.flush()
   connection.mark_idle()
 }
 
-fn reply_to(edit connection: listener.Connection, command: Str) -> Text {
-  if command == "help" { return "{help}\nok" }
-  if command == "status" {
-    return shared_state.read(Shared, station => status.report(station)) + "ok"
+fn error_line(message: Str) -> Text { "error: {message}\n" }
+
+// Returns none for a `quit`.
+fn reply_to(edit connection: listener.Connection, line: Str) -> Text? {
+  output = carry_out(edit connection, command.read(line)) catch failure {
+    return error_line(match failure {
+      Mistake(mistake) => mistake.message
+      Misfit(misfit) => misfit.message
+      ClockRefusal(refusal) => refusal.message
+      listener.EndReason(reason) => fail reason
+    })
   }
 
-  if command == "debrief" {
-    return shared_state.read(Shared, station => station.debrief.report()) + "ok"
-  }
+  (try output) + ok_line
+}
 
-  words = command.words().list()
-  if words is ["timeout", ..] { return set_select_timeout(words[1..]) }
-
-  {
-    if exercise_clock.read_command(command) is some(setting) {
-      return set_clock(edit connection, setting)
+// Returns the lines that come before the `ok`, or none for a `quit`.
+fn carry_out(edit connection: listener.Connection, given: Command) -> Text? {
+  match given {
+    :help => "{command.help}\n"
+    :status => shared_state.read(Shared, station => status.report(station))
+    :instruct(action) => {
+      shared_state.change(Shared, (station, _) => station.follow(action, Clock.now()))
+      ""
     }
-  } catch Mistake(mistake) {
-    return "error: {mistake.message}"
+    :timeout(seconds) => {
+      shared_state.change(
+        Shared,
+        (station, _) => station.set_select_timeout(seconds, Clock.monotonic()),
+      )
+      ""
+    }
+    :clock(setting) => set_clock(edit connection, setting)
+    :debrief => shared_state.read(Shared, station => station.debrief.report())
+    :quit => none
   }
-
-  action = Instruction.read(command) else return "error: that isn't a command; try `help`"
-  shared_state.change(Shared, (station, _) => station.follow(action, Clock.now())) catch misfit {
-    return "error: {misfit.message}"
-  }
-
-  "ok"
 }
 
-fn set_select_timeout(arguments: [Str]) -> Text {
-  seconds = read_timeout(arguments)
-    else return "error: the timeout must be from 0.1 to 3600 seconds, in tenths"
-  shared_state.change(
-    Shared,
-    (station, _) => station.set_select_timeout(seconds, Clock.monotonic()),
-  )
-  "ok"
-}
-
-fn read_timeout(arguments: [Str]) -> Timeout? {
-  [word] = arguments else return none
-  seconds = try Seconds.read(word)
-  if 0.1 <= seconds <= 3600 { seconds } else { none }
-}
-
-fn set_clock(edit connection: listener.Connection, command: Command) -> Text {
-  ended_before = pacing.set_clock(command).advances_ended
-  if command is not :advance(_) { return "ok" }
+// Only an advance has anything to say, once it has ended.
+fn set_clock(edit connection: listener.Connection, setting: ClockCommand) -> Text {
+  ended_before = pacing.set_clock(setting).advances_ended
+  if setting is not :advance(_) { return "" }
   await_advance(edit connection, ended_before)
-  "{pacing.read_clock().line_after_advance()}\nok"
+  "{pacing.read_clock().line_after_advance()}\n"
 }
 
 // The steps are taken in the background, so an advance still ends if its console is closed.
@@ -158,9 +136,8 @@ fn await_advance(edit connection: listener.Connection, ended_before: Size) {
     if listener.is_draining() { fail listener.EndReason.draining }
 
     // The instructor may have only this console. The line stays there, to be answered in its turn.
-    match next_command(connection.buffered()) {
-      some("pause") => _ = pacing.set_clock(:pause)
-      some(_) => {}
+    match next_line(connection.buffered()) {
+      some(line) => if is_pause(line) { _ = pacing.set_clock(:pause) }
       none => read_further(edit connection)
     }
   }
@@ -172,8 +149,12 @@ fn read_further(edit connection: listener.Connection) {
   _ = connection.wait_for_more_input_or(pacing.clock_changed, 0s, () => false) catch :closed {}
 }
 
-// Returns the first command in this input, once all of its line has arrived.
-fn next_command(input: [u8]) -> Text? {
+fn is_pause(line: Str) -> Bool {
+  (command.read(line) catch _ { return false }) is :clock(:pause)
+}
+
+// Returns the first line of this input that isn't blank, once all of it has arrived.
+fn next_line(input: [u8]) -> Text? {
   whole_lines = input[..try input.find_last('\n')].utf8_lossy()
   line = try whole_lines.split('\n').first_where(it => not it.is_blank())
   line.trim()
@@ -181,8 +162,8 @@ fn next_command(input: [u8]) -> Text? {
 
 pub fn send_goodbye(socket: net.Conn, reason: listener.EndReason) {
   match reason {
-    :too_long => _ = Net.write(socket, too_long)
-    :full => _ = Net.write(socket, "error: too many connections\n")
+    :too_long => _ = Net.write(socket, error_line(too_long))
+    :full => _ = Net.write(socket, error_line("too many connections"))
     :draining | :idle | :stopped(_) | :closed | :aborted => {}
   }
 }

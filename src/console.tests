@@ -21,11 +21,11 @@ fn Line.text(self) -> Text {
   }
 }
 
-test "the next command is the first whole line with more than white space on it" (
+test "the next line to look at is the first whole line with more than white space on it" (
   lines: List<Line>,
   unfinished: Line,
 ) {
   input = lines.map(line => "{line.text()}\n").join("") + unfinished.text()
   commands = lines.filter_map(line => if line is :command(word, _) { some(word) } else { none })
-  expect next_command(input) == commands.first().map(word => "{word.text}")
+  expect next_line(input) == commands.first().map(word => "{word.text}")
 }

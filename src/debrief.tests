@@ -1,10 +1,9 @@
+import ./command { instruction_in }
 import ./outstation { Outstation }
 import ./samples
 
 fn Outstation.instruct(edit self, commands: [Str]) {
-  for command in commands {
-    @follow(Instruction.read(command) else panic("that isn't a command"), Moment.epoch())
-  }
+  for line in commands { @follow(instruction_in(line), Moment.epoch()) }
 }
 
 fn Outstation.lines(self) -> List<Text> { @debrief.report().lines().map(line => "{line}") }

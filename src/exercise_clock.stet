@@ -7,31 +7,12 @@ pub type ClockSpeed = Int where 1 <= it <= 100
 
 pub type Span = Seconds where 0.1 <= it <= 86_400
 
-pub type Command = pause | resume | speed(ClockSpeed) | advance(Span)
+pub type ClockCommand = pause | resume | speed(ClockSpeed) | advance(Span)
 
-pub table Mistake | message: Str {
-  bad_speed       | "the speed must be a whole number from 1 to 100"
-  bad_span        | "an advance must be from 0.1 to 86400 seconds, in tenths"
-  not_paused      | "the exercise is running; pause first"
-  advancing       | "an advance is under way; wait for it, or pause first"
+pub table ClockRefusal | message: Str {
+  not_paused           | "the exercise is running; pause first"
+  advancing            | "an advance is under way; wait for it, or pause first"
 }
-
-// Returns none if the text isn't about the clock at all.
-pub fn read_command(text: Str) -> Command? fails Mistake {
-  match text.words().list() {
-    ["pause"] => :pause
-    ["resume"] => :resume
-    ["speed", word] if read_speed(word) is some(speed) => :speed(speed)
-    ["speed", ..] => fail Mistake.bad_speed
-    ["advance", word] if read_span(word) is some(span) => :advance(span)
-    ["advance", ..] => fail Mistake.bad_span
-    else => none
-  }
-}
-
-fn read_speed(word: Str) -> ClockSpeed? { ClockSpeed.of(try word.parse_digits(10)) }
-
-fn read_span(word: Str) -> Span? { Span.of(try Seconds.read(word)) }
 
 pub type Mode = running | paused | advancing(until: Duration)
 
@@ -51,7 +32,7 @@ pub type ExerciseClock {
 
 pub fn ExerciseClock.new() -> ExerciseClock { ExerciseClock {} }
 
-pub fn ExerciseClock.obey(edit self, command: Command) fails Mistake {
+pub fn ExerciseClock.obey(edit self, command: ClockCommand) fails ClockRefusal {
   claim fails == match command {
     :pause | :speed(_) => false
     :resume => old @mode is :advancing(_)
@@ -64,13 +45,13 @@ pub fn ExerciseClock.obey(edit self, command: Command) fails Mistake {
   match (command, @mode) {
     (:pause, _) => @pause()
     (:speed(speed), _) => @speed = speed
-    (:resume | :advance(_), :advancing(_)) => fail Mistake.advancing
+    (:resume | :advance(_), :advancing(_)) => fail ClockRefusal.advancing
     (:resume, :running) => {}
     (:resume, :paused) => {
       @mode = :running
       @resumes += 1
     }
-    (:advance(_), :running) => fail Mistake.not_paused
+    (:advance(_), :running) => fail ClockRefusal.not_paused
     (:advance(span), :paused) => @mode = :advancing(@elapsed + span.duration())
   }
 }

@@ -12,7 +12,7 @@ pub type Instruction =
   | inflow(Flow)
   | level(Meters)
 
-pub Instruction is Shown, FromText {
+pub Instruction is Shown {
   fn text(self) -> Text {
     match self {
       :fault(number, fault) => "fault {number} {fault.name}"
@@ -21,19 +21,7 @@ pub Instruction is Shown, FromText {
       :level(level) => "level {level}"
     }
   }
-
-  fn read(text: Str) -> Instruction? {
-    match text.words().list() {
-      ["fault", number, kind] => :fault(try gate_number(number), try Fault.from_name(kind))
-      ["repair", number, kind] => :repair(try gate_number(number), try Fault.from_name(kind))
-      ["inflow", flow] => :inflow(try Flow.of(try flow.to_float()))
-      ["level", level] => :level(try Meters.of(try level.to_float()))
-      else => none
-    }
-  }
 }
-
-fn gate_number(word: Str) -> GateNumber? { GateNumber.of(try word.parse_digits(10)) }
 
 // Whether this makes a gate forget its order. `index` counts from 0.
 pub spec fn Instruction.halts(self, index: Int) -> Bool {

@@ -5,7 +5,7 @@ import tasks
 import ./application { Request, Response }
 import ./debrief { Debrief, Source }
 import ./events { Change }
-import ./exercise_clock { Command, ExerciseClock, Mistake }
+import ./exercise_clock { ClockCommand, ClockRefusal, ExerciseClock }
 import ./instruction { Instruction, Misfit }
 import ./link { Address }
 import ./plant { Plant }
@@ -133,7 +133,7 @@ pub fn Outstation.step(edit self, time: Moment) {
   @follow_script(time)
 }
 
-pub fn Outstation.set_clock(edit self, command: Command) fails Mistake {
+pub fn Outstation.set_clock(edit self, command: ClockCommand) fails ClockRefusal {
   // Pacing touches no gate, selection, event or line of the debrief, and passes no time by itself.
   claim identical(self, Outstation { ..old self, clock: @clock })
   claim @clock.elapsed == old @clock.elapsed

@@ -1,3 +1,4 @@
+import ./command { instruction_in }
 import ./gate
 import ./hex
 import ./requests { gate_1_to_50, gate_2_to_50 }
@@ -71,8 +72,7 @@ test "a script gives the same events as its commands do at the console" (cues: L
   var by_hand = begin(samples.scenario())
   for tick in 0..=5 {
     for (_, act) in cues.filter(cue => cue.0 == tick) {
-      action = Instruction.read(command_for(act)) else panic("that isn't a command")
-      by_hand.follow(action, Moment.epoch() + by_hand.clock.elapsed)
+      by_hand.follow(instruction_in(command_for(act)), Moment.epoch() + by_hand.clock.elapsed)
     }
 
     expect scripted.sessions.at(1).queue.events() == by_hand.sessions.at(1).queue.events()

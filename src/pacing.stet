@@ -1,7 +1,7 @@
 // Decides when, in real time, the exercise takes each step. The steps are the same at any pace.
 import shared_state
 import tasks
-import ./exercise_clock { Command, ExerciseClock, Run }
+import ./exercise_clock { ClockCommand, ExerciseClock, Run }
 import ./gate
 import ./outstation { Shared }
 
@@ -15,7 +15,7 @@ const max_catch_up = 1s
 pub fn read_clock() -> ExerciseClock { shared_state.read(Shared, station => station.clock) }
 
 // Returns the clock as the command leaves it.
-pub fn set_clock(command: Command) -> ExerciseClock {
+pub fn set_clock(command: ClockCommand) -> ExerciseClock {
   shared_state.change(Shared, (station, tx) => {
     station.set_clock(command)
     tx.wake_all(clock_changed)

@@ -1,5 +1,6 @@
 // The instructor's file, which describes the dam and the exercise. README.md lists its fields.
 import json { Json }
+import ./command
 import ./exercise_clock { ClockSpeed }
 import ./gate { Opening, HoistSpeed }
 import ./instruction { Instruction }
@@ -37,11 +38,11 @@ pub Action is Shown, FromText {
   }
 
   fn read(text: Str) -> Action? {
-    match exercise_clock.read_command(text) catch _ { return none } {
-      none => :instruct(try Instruction.read(text))
-      some(:pause) => :pause
-      some(:speed(speed)) => :speed(speed)
-      some(:resume | :advance(_)) => none
+    match command.read(text) catch _ { return none } {
+      :instruct(given) => :instruct(given)
+      :clock(:pause) => :pause
+      :clock(:speed(speed)) => :speed(speed)
+      :clock(:resume | :advance(_)) | :help | :status | :timeout(_) | :debrief | :quit => none
     }
   }
 }
