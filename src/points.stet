@@ -46,37 +46,65 @@ fn numbered(kind: Kind, readings: [Reading]) -> List<Point> {
   })
 }
 
+// ## Binary inputs
+//
+// The lake's contacts come first, and then each gate's, in the order that they're listed here. The
+// debrief calls an alarm by its name here.
+
+type LakeContact = high | overtopping
+
+table GateContact | role: Role {
+  opening         | :status
+  closing         | :status
+  closed          | :status
+  fully_open      | :status
+  stalled         | :alarm
+  power           | :alarm
+  local           | :alarm
+  sensor          | :alarm
+}
+
+fn LakeContact.is_on(self, plant: Plant) -> Bool {
+  match self {
+    :high => plant.is_lake_high()
+    :overtopping => plant.is_overtopping()
+  }
+}
+
+fn GateContact.is_on(self, of: Gate) -> Bool {
+  match self {
+    :opening => of.target > of.position
+    :closing => of.target < of.position
+    :closed => of.position == 0
+    :fully_open => of.position == gate.fully_open
+    :stalled => of.has_stalled
+    :power => not of.has_power
+    :local => of.is_local
+    :sensor => of.stuck_reading is not none
+  }
+}
+
 fn lake_contacts(plant: Plant) -> List<Reading> {
-  [contact(:alarm, plant.is_lake_high()), contact(:alarm, plant.is_overtopping())]
+  LakeContact.all.map(it => contact(:alarm, it.is_on(plant)))
 }
 
 fn gate_contacts(of: Gate) -> List<Reading> {
-  [
-    contact(:status, of.target > of.position),
-    contact(:status, of.target < of.position),
-    contact(:status, of.position == 0),
-    contact(:status, of.position == gate.fully_open),
-    contact(:alarm, of.has_stalled),
-    contact(:alarm, not of.has_power),
-    contact(:alarm, of.is_local),
-    contact(:alarm, of.stuck_reading is not none),
-  ]
+  GateContact.all.map(it => contact(it.role, it.is_on(of)))
+}
+
+fn contact(role: Role, is_on: Bool) -> Reading {
+  Reading { role, value: if is_on { 1 } else { 0 } }
 }
 
 // What the debrief calls the alarm that has this binary input.
 pub fn alarm_name(index: u16) -> Text {
-  if index == 0 { return "lake high" }
-  if index == 1 { return "lake overtopping" }
-  name = match (index - 2) % 8 {
-    4 => "stalled"
-    5 => "power"
-    6 => "local"
-    7 => "sensor"
-    else => panic("that contact isn't an alarm")
-  }
-
-  "gate {(index - 2) / 8 + 1} {name}"
+  if LakeContact.all.get(index) is some(of_lake) { return "lake {of_lake.name}" }
+  among_gates = index - LakeContact.all.size
+  per_gate = GateContact.all.size
+  "gate {among_gates / per_gate + 1} {GateContact.all[among_gates % per_gate].name}"
 }
+
+// ## Analog inputs
 
 fn lake_gauges(plant: Plant) -> List<Reading> {
   level = Reading { role: :level, value: rounded(plant.level * 1000.0) }
@@ -91,10 +119,6 @@ fn gate_gauges(plant: Plant, of: Gate) -> List<Reading> {
   }
 
   [opening, flow(plant.flow_through(of))]
-}
-
-fn contact(role: Role, is_on: Bool) -> Reading {
-  Reading { role, value: if is_on { 1 } else { 0 } }
 }
 
 fn flow(cubic_meters_a_second: F64) -> Reading {
