@@ -356,9 +356,9 @@ pub fn Outstation.handle(
 
   gates = copy @plant.gates
   timeout = @select_timeout_seconds.duration()
-  is_resent = @sessions.at(master).is_resent_command(connection, request)
-  response = @sessions.at_to_edit(master).take_turn(connection, request, edit @plant, now, timeout)
-  if not is_resent and response is some(sent) {
+  outcome = @sessions.at_to_edit(master).take_turn(connection, request, edit @plant, now, timeout)
+  response = outcome.response
+  if not outcome.is_retransmission and response is some(sent) {
     @debrief.add_controls(@clock.elapsed, master, request, sent.reply, gates.size)
   }
 

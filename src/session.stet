@@ -168,6 +168,9 @@ pub spec fn Session.has_abandoned(self, connection: ConnectionId) -> Bool {
 // The master has since used a newer connection.
 pub data Superseded {}
 
+// A retransmission is answered with a reply that was kept, and isn't carried out.
+pub data Outcome { response: Response?, is_retransmission: Bool = false }
+
 pub fn Session.take_turn(
   edit self,
   connection: ConnectionId,
@@ -175,7 +178,7 @@ pub fn Session.take_turn(
   edit plant: Plant,
   now: MonotonicTime,
   timeout: Duration,  // for a new selection
-) -> Response? fails Superseded {
+) -> Outcome fails Superseded {
   claim fails == (old self).has_abandoned(connection)
   claim if fails {
     identical(self, old self) and identical(plant, old plant)
@@ -185,7 +188,7 @@ pub fn Session.take_turn(
       request,
       now,
       timeout,
-      response: result,
+      response: result.response,
       before: old self,
       after: self,
       dam_before: old plant,
@@ -206,7 +209,7 @@ fn Session.handle(
   edit plant: Plant,
   now: MonotonicTime,
   timeout: Duration,
-) -> Response? {
+) -> Outcome {
   // Nothing but a matching operate changes the dam, and an operate uses the selection up.
   claim if not (old self).has_selected(request, now) { identical(plant, old plant) }
   claim if request.function is :operate { @selection() is none }
@@ -225,7 +228,7 @@ fn Session.handle(
   claim if request.function is :confirm {
     @has_latest_requests_of(old self)
   } else {
-    @kept_reply_to(request) == result?.reply
+    @kept_reply_to(request) == result.response?.reply
   }
 
   // A new select of orders that the gates would take is never turned down.
@@ -238,7 +241,7 @@ fn Session.handle(
   // A retransmission changes nothing, and gets the same reply. Only a read may be answered afresh.
   claim if (old self).kept_reply_to(request) is some(reply)
       and request.function is not :read | :confirm {
-    identical(self, old self) and identical(plant, old plant) and result?.reply == reply
+    identical(self, old self) and identical(plant, old plant) and result.response?.reply == reply
   }
 
   // Nor is a read answered afresh while its first fragment is waiting to be confirmed.
@@ -246,7 +249,7 @@ fn Session.handle(
       and last.request == request
       and request.function is :read
       and old @transfer?.sent == last.reply {
-    identical(self, old self) and result?.reply == last.reply
+    identical(self, old self) and result.response?.reply == last.reply
   }
 
   // Any other request takes the place of those before it. A matching operate keeps its select,
@@ -259,7 +262,8 @@ fn Session.handle(
 
   // Only the latest fragment that has been sent can be waiting.
   claim if @transfer is some(transfer) {
-    result?.reply == transfer.sent or (result is none and identical(@transfer, old @transfer))
+    result.response?.reply == transfer.sent
+      or (result.response is none and identical(@transfer, old @transfer))
   }
 
   // Events only leave the queue by a confirmation of their fragment, and the rest keep their order.
@@ -275,7 +279,7 @@ fn Session.handle(
 
   // An overflow is in every response, until a fragment that came after the loss is confirmed and
   // every class has room.
-  claim if result is some(response) {
+  claim if result.response is some(response) {
     response.indications.has_overflowed == @queue.has_overflowed()
   }
 
@@ -290,21 +294,30 @@ fn Session.handle(
   claim if old @queue.overflow is :clear { @queue.overflow is :clear }
   claim if @queue.overflow is :unannounced { old @queue.overflow is :unannounced }
   claim if old @queue.overflow is :unannounced and @queue.overflow is :announced {
-    result is some(response) and response.reply.needs_confirm and @transfer?.sent == response.reply
+    result.response is some(response)
+      and response.reply.needs_confirm
+      and @transfer?.sent == response.reply
   }
 
-  if request.function is :confirm { return @respond(try @confirm(request.sequence)) }
-  if @reply_to_repeat(request) is some(reply) { return @respond(reply) }
+  if request.function is :confirm {
+    next = @confirm(request.sequence)
+    return Outcome { response: next.map(reply => @respond(reply)) }
+  }
+
+  if @reply_to_repeat(request) is some(reply) {
+    return Outcome { response: @respond(reply), is_retransmission: true }
+  }
 
   // A new request ends whatever the one before it began.
   selection = @selection()
   previous = @last.take()
   @spent_select = none
   @transfer = none
-  exchange = try @carry_out(request, selection, edit plant, now, timeout)
+  exchange = @carry_out(request, selection, edit plant, now, timeout)
+    else return Outcome { response: none }
   @last = exchange
   if selection is some(made) and made.matches(request) { @spent_select = previous }
-  @respond(exchange.reply)
+  Outcome { response: @respond(exchange.reply) }
 }
 
 // Returns the earlier reply, if this request is a retransmission.
@@ -317,12 +330,6 @@ fn Session.reply_to_repeat(self, request: Request) -> Reply? {
   // ones.
   if request.function is :read and @transfer?.sent != last.reply { return none }
   last.reply
-}
-
-// Whether `take_turn` would treat a request with controls as a retransmission.
-pub fn Session.is_resent_command(self, connection: ConnectionId, request: Request) -> Bool {
-  if request.function is :select and @connection != connection { return false }
-  request.function is :select | :operate | :direct_operate and @reply_to_repeat(request) is not none
 }
 
 fn Session.carry_out(

@@ -13,7 +13,7 @@ type Bench {
 // Returns the response in hex, or "" if there's none.
 fn Bench.ask(edit self, fragment: Str) -> Text {
   request = application.parse_request(hex.bytes(fragment)) else panic("that isn't a request")
-  hex.text((@session.handle(request, edit @plant, @now, 10s) else return "").encode())
+  hex.text((@session.handle(request, edit @plant, @now, 10s).response else return "").encode())
 }
 
 test "a restart is indicated until the master clears it" {
