@@ -1,13 +1,13 @@
 // All that the outstation remembers about one master, which outlasts that master's connections.
 import ./application { Indications, Problem, Reply, Request, Response, Sequence }
-import ./controls { Control, Status }
+import ./controls
 import ./events { Change, Event, EventQueue }
-import ./gate { Refusal }
 import ./objects { Part }
 import ./plant { Plant }
 import ./points
 import ./reads
 import ./scenario { Dnp3 }
+import ./select_operate { Selection, Timer }
 import ./turn { Turn }
 
 // Writing these objects clears the restart indication: group 80, variation 1, bit 7, set to 0.
@@ -19,12 +19,6 @@ pub type ConnectionId = distinct Int
 // A request and its reply. `timer` is set for a select whose controls were all accepted.
 data Exchange { request: Request, reply: Reply, timer: Timer? = none }
   where timer is none or request.function is :select
-
-pub data Selection { request: Request, timer: Timer }
-
-pub data Timer { started_at: MonotonicTime, timeout: Duration }
-
-fn Timer.has_expired(self, now: MonotonicTime) -> Bool { now - @started_at >= @timeout }
 
 // A fragment of a read's response that the master has yet to confirm, and the parts that follow it.
 // Those are shared, since each change that has an event copies every session.
@@ -352,107 +346,17 @@ fn Session.carry_out(
     :write => Reply { sequence, problem: @write(request.objects) }
     // Masters send this as they start up, and it's already so.
     :disable_unsolicited => Reply { sequence }
-    :select => return select(request, plant, Timer { started_at: now, timeout })
-    :operate => match @objection_to(request, selection, now) {
-      some(status) => echo(request, plant.gates.size, _ => status)
-      none => operate(request, edit plant)
+    :select => {
+      (echo, is_accepted) = select_operate.select(request, plant)
+      timer = if is_accepted { Timer { started_at: now, timeout } } else { none }
+      return Exchange { request, reply: echo, timer }
     }
-    :direct_operate => echo(request, plant.gates.size, _ => :not_supported)
+    :operate => select_operate.operate(request, selection, edit plant, now)
+    :direct_operate => select_operate.refuse_direct_operate(request, plant)
     :unsupported => Reply { sequence, problem: :unsupported_function }
   }
 
   Exchange { request, reply }
-}
-
-// ## Select before operate
-
-fn select(request: Request, plant: Plant, timer: Timer) -> Exchange {
-  require request.function is :select
-  claim result.request == request and (result.timer is none or result.timer == timer)
-  claim if controls.is_acceptable(request.objects, plant) { result.timer == timer }
-
-  var is_accepted = true
-  reply = echo(request, plant.gates.size, control => {
-    status = match control {
-      :order(number, _) => status_for(plant.gates[number].refusal())
-      :refused(why) => why
-    }
-
-    if status is not :success { is_accepted = false }
-    status
-  })
-
-  Exchange {
-    request,
-    reply,
-    timer: if is_accepted and reply.problem is none { timer } else { none },
-  }
-}
-
-fn Selection.matches(self, request: Request) -> Bool {
-  request.function is :operate
-    and request.sequence == application.following(@request.sequence)
-    and request.objects == @request.objects
-}
-
-fn Session.objection_to(
-  self,
-  request: Request,
-  selection: Selection?,
-  now: MonotonicTime,
-) -> Status? {
-  made = selection else return :no_select
-  if not made.matches(request) { return :no_select }
-  if made.timer.has_expired(now) { return :timeout }
-  none
-}
-
-fn operate(request: Request, edit plant: Plant) -> Reply {
-  claim controls.was_obeyed(request.objects, plant, old plant)
-
-  sequence = request.sequence
-  found = controls.parse(request.objects, plant.gates.size) catch problem {
-    return Reply { sequence, problem }
-  }
-
-  spec listed = controls.listed_in(request.objects, plant.gates.size)
-  var objects = copy request.objects
-  for done, located in found {
-    // The dam has obeyed the controls so far.
-    invariant controls.were_obeyed(listed[..done], plant, old plant)
-
-    spec midway = plant
-    objects[located.status_at] = obey(edit plant, located.control).code
-
-    // This keeps the proof quick.
-    proof controls.one_more_is_obeyed(listed, done, plant, midway, old plant)
-  }
-
-  Reply { sequence, objects }
-}
-
-// A fault may have begun since the selection, so the gate can still refuse.
-fn obey(edit plant: Plant, control: Control) -> Status {
-  claim controls.were_obeyed([control], plant, old plant)
-
-  :order(number, order) = control else panic("a refused control can't be selected")
-  plant.order(number, order) catch refusal { return status_for(refusal) }
-  :success
-}
-
-table status_for(refusal: Refusal?) -> Status {
-  none            => :success
-  some(:in_local) => :local
-  some(:no_power) => :hardware_error
-}
-
-fn echo(request: Request, gate_count: Size, decide: fn(Control) -> Status) -> Reply {
-  sequence = request.sequence
-  echoed = controls.echo(request.objects, gate_count, decide) catch problem {
-    return Reply { sequence, problem }
-  }
-
-  Reply { sequence, objects: echoed }
 }
 
 // ## Reads and confirmations

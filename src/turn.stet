@@ -3,7 +3,8 @@ import ./application { Reply, Request, Response }
 import ./controls
 import ./events { Change }
 import ./plant { Plant }
-import ./session { ConnectionId, Session, Timer }
+import ./select_operate { Timer }
+import ./session { ConnectionId, Session }
 
 // A request and its response, with its master's session and the dam on either side of them.
 pub spec data Turn {
