@@ -1,13 +1,13 @@
 // All that the outstation remembers about one master, which outlasts that master's connections.
 import ./application { Indications, Problem, Reply, Request, Response, Sequence }
 import ./controls
-import ./events { Change, Event, EventQueue }
-import ./objects { Part }
+import ./events { Change, EventQueue }
 import ./plant { Plant }
 import ./points
 import ./reads
 import ./scenario { Dnp3 }
 import ./select_operate { Selection, Timer }
+import ./transfer { Transfer, ids_tell_events_apart }
 import ./turn { Turn }
 
 // Writing these objects clears the restart indication: group 80, variation 1, bit 7, set to 0.
@@ -20,16 +20,6 @@ pub type ConnectionId = distinct Int
 data Exchange { request: Request, reply: Reply, timer: Timer? = none }
   where timer is none or request.function is :select
 
-// A fragment of a read's response that the master has yet to confirm, and the parts that follow it.
-// Those are shared, since each change that has an event copies every session.
-pub data Transfer { sent: Reply, part: Part, rest: Frozen<List<Part>> }
-
-// Whether the part's bytes are what was sent, and all of the parts' events are still queued.
-spec fn Transfer.is_true_to(self, queue: EventQueue) -> Bool {
-  @sent.objects == @part.objects
-    and events.are_drawn_from(@part.events() + objects.carried_by(@rest), queue.queued())
-}
-
 pub type Session {
   pub readonly queue: EventQueue,
   pub readonly connection: ConnectionId? = none,
@@ -37,6 +27,7 @@ pub type Session {
   last: Exchange? = none,
   // The select that `last` matched, which a master may send again along with that operate.
   spent_select: Exchange? = none,
+  // The fragment of a read's response that the master has yet to confirm.
   pub readonly transfer: Transfer? = none,
 }
   claim @transfer is none or may_be_read(@last)
@@ -341,7 +332,7 @@ fn Session.carry_out(
     :confirm | :unanswered => return none
     :read => {
       answer = reads.answer(request.objects, points.read_all(plant), @queue.events())
-      @send_first_of(answer.parts, Reply { sequence, problem: answer.problem })
+      @send(Transfer(answer.parts, Reply { sequence, problem: answer.problem }, @queue))
     }
     :write => Reply { sequence, problem: @write(request.objects) }
     // Masters send this as they start up, and it's already so.
@@ -359,52 +350,23 @@ fn Session.carry_out(
   Exchange { request, reply }
 }
 
-// ## Reads and confirmations
+// Returns the fragment's reply, and awaits its confirmation if it asks for one.
+fn Session.send(edit self, take fragment: Transfer) -> Reply {
+  proved require may_be_read(@last), fragment.is_true_to(@queue)
 
-fn Session.send_first_of(edit self, take parts: List<Part>, header: Reply) -> Reply {
-  proved require may_be_read(@last)
-  proved require events.are_drawn_from(objects.carried_by(parts), @queue.queued())
-
-  part = parts.remove(0)
-  is_final = parts.is_empty()
-  needs_confirm = not is_final or not part.event_ids.is_empty() or @queue.has_overflowed()
-  reply = Reply { ..header, objects: part.objects, is_final, needs_confirm }
-  if needs_confirm {
-    @queue.announce()
-    @transfer = Transfer { sent: reply, part, rest: Frozen.of(parts) }
-  }
-
+  if not fragment.sent.needs_confirm { return fragment.sent }
+  reply = fragment.sent
+  @queue.announce()
+  @transfer = fragment
   reply
 }
 
 // Returns the response's next fragment, if it has one.
 fn Session.confirm(edit self, sequence: Sequence) -> Reply? {
   if @transfer?.sent.sequence != sequence { return none }
-  transfer = try @transfer.take()
-  proof confirming_leaves_the_rest(
-    transfer.part,
-    objects.carried_by(transfer.rest),
-    @queue.queued(),
-  )
-  @queue.confirm(transfer.part.event_ids)
-  if transfer.rest.is_empty() { return none }
-  @send_first_of(transfer.rest.value, Reply {
-    sequence: application.following(sequence),
-    is_first: false,
-  })
-}
-
-proof fn confirming_leaves_the_rest(part: Part, rest: [Event], queued: [Event]) {
-  require events.are_drawn_from(part.events() + rest, queued)
-  claim events.are_drawn_from(rest, queued.filter(event => not part.event_ids.has(event.id)))
-}
-
-proof fn ids_tell_events_apart(part: Part, queued: [Event]) {
-  require events.is_oldest_first(queued), events.are_drawn_from(part.events(), queued)
-  claim queued.filter(event => not part.event_ids.has(event.id))
-    == queued.filter(event => not part.events().has(event))
-
-  prove every event in queued { part.event_ids.has(event.id) == part.events().has(event) }
+  confirmed = try @transfer.take()
+  next = try confirmed.confirm(edit @queue)
+  @send(next)
 }
 
 // ## Indications
