@@ -1,7 +1,8 @@
 // All that the outstation remembers about one master, which outlasts that master's connections.
-import ./application { Indications, Problem, Reply, Request, Response, Sequence }
+import ./application { Reply, Request, Response, Sequence }
 import ./controls
 import ./events { Change, EventQueue }
+import ./indications
 import ./plant { Plant }
 import ./points
 import ./reads
@@ -9,9 +10,6 @@ import ./scenario { Dnp3 }
 import ./select_operate { Selection, Timer }
 import ./transfer { Transfer, ids_tell_events_apart }
 import ./turn { Turn }
-
-// Writing these objects clears the restart indication: group 80, variation 1, bit 7, set to 0.
-const clear_restart: [u8] = [80, 1, 0x00, 7, 7, 0]
 
 // Connections are numbered in the order that they begin.
 pub type ConnectionId = distinct Int
@@ -334,7 +332,7 @@ fn Session.carry_out(
       answer = reads.answer(request.objects, points.read_all(plant), @queue.events())
       @send(Transfer(answer.parts, Reply { sequence, problem: answer.problem }, @queue))
     }
-    :write => Reply { sequence, problem: @write(request.objects) }
+    :write => Reply { sequence, problem: indications.write(request.objects, edit @has_restarted) }
     // Masters send this as they start up, and it's already so.
     :disable_unsolicited => Reply { sequence }
     :select => {
@@ -369,28 +367,8 @@ fn Session.confirm(edit self, sequence: Sequence) -> Reply? {
   @send(next)
 }
 
-// ## Indications
-
-fn Session.write(edit self, objects: [u8]) -> Problem? {
-  if not objects.starts_with(clear_restart[..2]) { return :unknown_object }
-  if objects != clear_restart { return :bad_parameter }
-  @has_restarted = false
-  none
-}
-
 fn Session.respond(self, reply: Reply) -> Response {
   claim result.reply == reply and result.indications.has_overflowed == @queue.has_overflowed()
 
-  // A master polls again if there are events, so those that this fragment carries don't count.
-  var has_events = [false; 3]
-  for event in @queue.events() {
-    is_carried = @transfer is some(transfer) and transfer.part.event_ids.has(event.id)
-    if not is_carried { has_events[Int(event.change.class)] = true }
-  }
-
-  has_overflowed = @queue.has_overflowed()
-  Response {
-    reply,
-    indications: Indications { has_restarted: @has_restarted, has_overflowed, has_events },
-  }
+  Response { reply, indications: indications.read(@has_restarted, @queue, @transfer) }
 }
