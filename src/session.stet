@@ -154,6 +154,7 @@ pub data Superseded {}
 // A retransmission is answered with a reply that was kept, and isn't carried out.
 pub data Outcome { response: Response?, is_retransmission: Bool = false }
 
+// Answers one request, by the rules in turn.stet.
 pub fn Session.take_turn(
   edit self,
   connection: ConnectionId,
@@ -193,63 +194,45 @@ fn Session.handle(
   now: MonotonicTime,
   timeout: Duration,
 ) -> Outcome {
-  // Nothing but a matching operate changes the dam, and an operate uses the selection up.
+  spec fresh = Selection { request, timer: Timer { started_at: now, timeout } }
   claim if not (old self).has_selected(request, now) { identical(plant, old plant) }
   claim if request.function is :operate { @selection() is none }
-
-  // A matching operate gives the gates just the orders that were selected.
   claim if (old self).has_selected(request, now) {
     controls.was_obeyed(request.objects, plant, old plant)
   }
 
-  // A selection comes from a select request, and has the whole timeout from that request's time.
-  spec fresh = Selection { request, timer: Timer { started_at: now, timeout } }
   claim if @selection() is some(selection) and @selection() != (old self).selection() {
     request.function is :select and selection == fresh
   }
 
-  claim if request.function is :confirm {
-    @has_latest_requests_of(old self)
-  } else {
-    @kept_reply_to(request) == result.response?.reply
-  }
-
-  // A new select of orders that the gates would take is never turned down.
   claim if request.function is :select
       and (old self).kept_reply_to(request) is none
       and controls.is_acceptable(request.objects, old plant) {
     @selection() == fresh
   }
 
-  // A retransmission changes nothing, and gets the same reply. Only a read may be answered afresh.
+  // These claims are only steps in the proof of `take_turn`, which is slow and unsteady without
+  // them. The rules themselves are in turn.stet.
+
+  // Step toward `obeys_just_the_selection`.
+  claim if (old self).has_selected(request, now) {
+    controls.was_obeyed(request.objects, plant, old plant)
+  }
+
+  // Step toward `never_acts_twice`.
   claim if (old self).kept_reply_to(request) is some(reply)
       and request.function is not :read | :confirm {
     identical(self, old self) and identical(plant, old plant) and result.response?.reply == reply
   }
 
-  // Nor is a read answered afresh while its first fragment is waiting to be confirmed.
-  claim if old @last is some(last)
-      and last.request == request
-      and request.function is :read
-      and old @transfer?.sent == last.reply {
-    identical(self, old self) and result.response?.reply == last.reply
-  }
-
-  // Any other request takes the place of those before it. A matching operate keeps its select,
-  // whatever status it gets.
+  // Step toward `keeps_a_whole_command`, in terms of the two exchanges that are kept.
   claim if request.function is :read
       or (request.function is not :confirm and (old self).kept_reply_to(request) is none) {
     (@last is none or @last?.request == request)
       and @spent_select == if (old self).is_matched_by(request) { old @last } else { none }
   }
 
-  // Only the latest fragment that has been sent can be waiting.
-  claim if @transfer is some(transfer) {
-    result.response?.reply == transfer.sent
-      or (result.response is none and identical(@transfer, old @transfer))
-  }
-
-  // Events only leave the queue by a confirmation of their fragment, and the rest keep their order.
+  // Step toward `keeps_events`, in terms of the events' ids.
   claim if (old self).is_confirmed_by(request) and old @transfer is some(transfer) {
     @queue.events()
       == (old @queue.events()).filter(event => not transfer.part.event_ids.has(event.id))
@@ -257,29 +240,9 @@ fn Session.handle(
     @queue.events() == old @queue.events()
   }
 
-  claim if request.function is not :read | :confirm { identical(@queue, old @queue) }
-  claim @connection == old @connection
-
-  // An overflow is in every response, until a fragment that came after the loss is confirmed and
-  // every class has room.
+  // Step toward `reports_overflow`.
   claim if result.response is some(response) {
     response.indications.has_overflowed == @queue.has_overflowed()
-  }
-
-  claim if old @queue.has_overflowed() and not @queue.has_overflowed() {
-    (old self).is_confirmed_by(request) and old @queue.overflow is :announced
-  }
-
-  claim if (old self).is_confirmed_by(request) and old @queue.overflow is :announced {
-    (@queue.overflow is :clear) == @queue.has_room_in_every_class()
-  }
-
-  claim if old @queue.overflow is :clear { @queue.overflow is :clear }
-  claim if @queue.overflow is :unannounced { old @queue.overflow is :unannounced }
-  claim if old @queue.overflow is :unannounced and @queue.overflow is :announced {
-    result.response is some(response)
-      and response.reply.needs_confirm
-      and @transfer?.sent == response.reply
   }
 
   if request.function is :confirm {
@@ -303,7 +266,7 @@ fn Session.handle(
   Outcome { response: @respond(exchange.reply) }
 }
 
-// Returns the earlier reply, if this request is a retransmission.
+// Returns the earlier reply, if this request is a retransmission. Nothing else decides that.
 fn Session.reply_to_repeat(self, request: Request) -> Reply? {
   if @spent_select is some(spent) and spent.request == request { return spent.reply }
   last = try @last
