@@ -12,6 +12,7 @@ type Number = one | two | missing
 table Value | tenths: Int {
   closed    | 0
   near      | 15
+  far       | 900
   open      | 1000
   too_far   | 1001
 }
@@ -87,6 +88,7 @@ data Operator {
   choice: Choice? = none,
   history: List<Message> = [],  // all that it has made up, any of which it may send again
   first_echoes: List<(Message, List<u8>)> = [],  // for those that would be retransmissions
+  aside: List<u8>? = none,  // its latest request, if that had no controls
 }
 
 data World {
@@ -119,6 +121,7 @@ fn Command.wording(self) -> Text {
   order = match @form {
     :set_16(:too_far) | :set_32(:too_far) => return "invalid"
     :set_16(:near) | :set_32(:near) => "to 1.5%"
+    :set_16(:far) | :set_32(:far) => "to 90.0%"
     :set_16(:open) | :set_32(:open) | :press(:open) => "to 100.0%"
     :set_16(:closed) | :set_32(:closed) | :press(:close) => "to 0.0%"
     :press(:stop) => "stop"
@@ -197,6 +200,7 @@ fn World.decide(edit self, who: Who, message: Message) -> List<u8> {
 }
 
 fn World.send(edit self, who: Who, message: Message) {
+  @operators[Int(who)].aside = none
   if not @operators[Int(who)].first_echoes.any(it => it.0 == message) {
     decided = @decide(who, message)
     @note_alarms()
@@ -316,7 +320,10 @@ fn World.act(edit self, who: Who, action: Action) {
     :operate_choice_of(owner) => if @operators[Int(owner)].choice is some(choice) {
       @ask(who, :operate, choice.commands)
     }
-    :repeat => @resend(who, 0)
+    :repeat => match @operators[Int(who)].aside {
+      some(request) => _ = @rig.send(who, request)
+      none => @resend(who, 0)
+    }
     :resend(ages) => for age in ages { @resend(who, age) }
     :retry_after_stop(commands) => {
       @act(who, :both(commands))
@@ -325,8 +332,9 @@ fn World.act(edit self, who: Who, action: Action) {
       @act(who, :resend([1, 0]))
     }
     :aside(aside) => {
-      _ = @rig.send(who, @rig.new_request(who, aside.request))
-      @operators[Int(who)] = Operator { history: @operators[Int(who)].history }
+      request = @rig.new_request(who, aside.request)
+      _ = @rig.send(who, request)
+      @operators[Int(who)] = Operator { history: @operators[Int(who)].history, aside: request }
     }
     :confirm => _ = @rig.send(who, [u8(0xc0 + @rig.sequences[Int(who)]), 0])
     :reconnect => {
@@ -349,6 +357,31 @@ fn World.act(edit self, who: Who, action: Action) {
 test "every status and every gate agrees with the model" (steps: List<(Who, Action)>) {
   var world = World { rig: Rig() }
   for (who, action) in steps { world.act(who, action) }
+}
+
+type Target = low | high
+type Step = select(Target) | operate(Target) | both(Target) | poll | repeat | reconnect | wait
+
+fn Target.commands(self) -> Commands {
+  value: Value = if self is :low { :near } else { :far }
+  [Command { number: :one, form: :set_16(value), is_wide: false }]
+}
+
+table action_for(step: Step) -> Action {
+  :select(target)  => :ask(:select, target.commands(), 1)
+  :operate(target) => :ask(:operate, target.commands(), 1)
+  :both(target)    => :both(target.commands())
+  :poll            => :aside(:poll)
+  :repeat          => :repeat
+  :reconnect       => :reconnect
+  :wait            => :wait
+}
+
+// With only two commands, selects and operates that were drawn apart often match, even across
+// masters.
+test "a gate obeys exactly the operates that match a live selection" (steps: List<(Who, Step)>) {
+  var world = World { rig: Rig() }
+  for (who, step) in steps { world.act(who, action_for(step)) }
 }
 
 fn any_sequel() -> Action {

@@ -1,61 +1,6 @@
-// Compares the outstation with two plain models that were written from SPEC.md and NOTES.md. Both
-// work on a fragment's bytes, and share no helper with the code.
-import ./hex
+// Compares the outstation with a plain model that was written from SPEC.md and NOTES.md. It
+// works on a fragment's bytes, and shares no helper with the code.
 import ./rig { Rig, Who }
-
-// ## Controls
-
-table Target | tenths: Int | object: Str {
-  low        | 100         | "29 02 17 01 00 64 00 00"
-  high       | 900         | "29 02 17 01 00 84 03 00"
-}
-
-type Action = select(Target) | operate(Target) | both(Target) | poll | repeat | reconnect | wait
-
-data Operator { selected: (Target, Duration)? = none, last: List<u8>? = none }
-
-test "a gate obeys exactly the operates that match a live selection" (steps: List<(Who, Action)>) {
-  var rig = Rig(), operators = [Operator {}; 2], expected = 0
-  for (who, action) in steps {
-    edit operator = operators[Int(who)]
-    if action is :select(target) | :both(target) {
-      operator.last = rig.new_request(who, "03 {target.object}")
-      expect rig.send(who, operator.last else []).last() == 0
-      operator.selected = (target, rig.elapsed)
-    }
-
-    match action {
-      :select(_) => {}
-      :operate(target) | :both(target) => {
-        status = match operator.selected {
-          some((chosen, at)) if chosen == target => if rig.elapsed < at + 2s { 0 } else { 1 }
-          else => 2
-        }
-
-        request = rig.new_request(who, "04 {target.object}")
-        expect rig.send(who, request).last() == u8(status)
-        if status == 0 { expected = target.tenths }
-        operator = Operator { last: request }
-      }
-      :poll => {
-        request = rig.new_request(who, "01 3c 01 06")
-        _ = rig.send(who, request)
-        operator = Operator { last: request }
-      }
-      :repeat => _ = rig.send(who, operator.last else continue)
-      :reconnect => {
-        rig.reconnect(who)
-        if operator.selected is not none { operator = Operator {} }
-      }
-      :wait => {
-        rig.elapsed += 1s
-        rig.station.step(Moment.epoch())
-      }
-    }
-
-    expect rig.station.plant.gates.map(gate => Int(gate.target_opening())) == [expected, 0]
-  }
-}
 
 // ## Events
 
@@ -169,37 +114,5 @@ test "each master gets each event once and in order, or hears of its loss" (
 
     expect reader.owed == [] and reader.losses_heard == reader.losses
     expect reader.start_poll(edit rig, who, "3c 02 06").events == []
-  }
-}
-
-// ## Any input
-
-type Edit = set(at: u8, byte: u8) | cut(at: u8) | append(List<u8>)
-
-const sample_objects: [Str] = [
-  "3c 02 06 3c 03 07 05 3c 01 06 1e 02 01 00 00 03 00 20 00 08 01 00",
-  "0c 01 28 01 00 03 00 03 01 00 00 00 00 00 00 00 00 00",
-  "29 01 17 01 01 64 00 00 00 00 29 02 17 01 00 64 00 00",
-  "50 01 00 07 07 00",
-]
-
-test "no damaged request panics, with any function" (edits: List<Edit>, function: u8) {
-  for sample in sample_objects {
-    var objects = hex.bytes(sample)
-    for change in edits.first_items(3) {
-      match change {
-        :set(at, byte) => if not objects.is_empty() { objects[Int(at) % objects.size] = byte }
-        :cut(at) => objects.truncate(at)
-        :append(bytes) => objects.extend(bytes)
-      }
-    }
-
-    var rig = Rig()
-    for sequence, code in [function, 1, 2, 5, 3] {
-      _ = rig.send(:first, [u8(0xc0 + sequence), code] + objects)
-    }
-
-    expect rig.station.plant.gates.all(gate => gate.is_at_rest())
-    expect rig.send(:first, [0xc5, 4] + objects).starts_with([0xc5, 0x81])
   }
 }

@@ -121,3 +121,35 @@ test "if an operate's own event is lost, each master's next response says so" {
   expect ask(edit rig, :first, "c1 04 {control}") == "c1 81 84 08 {control}"
   expect ask(edit rig, :second, "c2 15") == "c2 81 84 08"
 }
+
+// ## Any input
+
+type Edit = set(at: u8, byte: u8) | cut(at: u8) | append(List<u8>)
+
+const sample_objects: [Str] = [
+  "3c 02 06 3c 03 07 05 3c 01 06 1e 02 01 00 00 03 00 20 00 08 01 00",
+  "0c 01 28 01 00 03 00 03 01 00 00 00 00 00 00 00 00 00",
+  "29 01 17 01 01 64 00 00 00 00 29 02 17 01 00 64 00 00",
+  "50 01 00 07 07 00",
+]
+
+test "no damaged request panics, with any function" (edits: List<Edit>, function: u8) {
+  for sample in sample_objects {
+    var objects = hex.bytes(sample)
+    for change in edits.first_items(3) {
+      match change {
+        :set(at, byte) => if not objects.is_empty() { objects[Int(at) % objects.size] = byte }
+        :cut(at) => objects.truncate(at)
+        :append(bytes) => objects.extend(bytes)
+      }
+    }
+
+    var rig = Rig()
+    for sequence, code in [function, 1, 2, 5, 3] {
+      _ = rig.send(:first, [u8(0xc0 + sequence), code] + objects)
+    }
+
+    expect rig.station.plant.gates.all(gate => gate.is_at_rest())
+    expect rig.send(:first, [0xc5, 4] + objects).starts_with([0xc5, 0x81])
+  }
+}
