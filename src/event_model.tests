@@ -64,6 +64,7 @@ fn objects_in(response: [u8]) -> List<(Topic, List<u8>)> {
     form = Topic.all.first_where(it => response[at..at + 3] == [it.group, it.variation, 0x28])
       else panic("that isn't a header for events")
     count = response.le16(at + 3) else panic("cut short")
+    expect count > 0 and objects.last()?.0 != form  // Neighbors of one form share a header.
     at += 5
     for _ in 0..count {
       objects.push((form, response[at..at + form.size]))
@@ -76,6 +77,8 @@ fn objects_in(response: [u8]) -> List<(Topic, List<u8>)> {
 
 // ## The model of one master
 
+data Poll { asks: List<Ask>, bytes: List<u8> }
+
 data Fragment { bytes: List<u8>, events: List<Happening>, losses: Int }
 
 data Reader {
@@ -83,7 +86,7 @@ data Reader {
   capacity: Int,  // for each class
   owed: List<Happening> = [],
   to_come: List<(Happening, Topic)> = [],  // the rest of the latest poll's answer
-  poll: List<u8> = [],  // the latest request, while its first fragment is unconfirmed
+  poll: Poll? = none,                      // the latest request, if that was a poll
   unconfirmed: Fragment? = none,
   losses: Int = 0,
   losses_heard: Int = 0,
@@ -120,8 +123,13 @@ fn Reader.receive(edit self, response: [u8]) {
 }
 
 fn Reader.start_poll(edit self, edit rig: Rig, asks: [Ask]) {
+  bytes = rig.new_request(@who, "01 {hex.text(asks.flat_map(it => it.header()))}")
+  @expect_fresh_answer(edit rig, Poll { asks, bytes })
+}
+
+fn Reader.expect_fresh_answer(edit self, edit rig: Rig, poll: Poll) {
   var forms = Map<Int, Topic>()
-  for ask in asks {
+  for ask in poll.asks {
     fitting = @owed
       .filter(it => not forms.has(it.time))
       .filter_map(it => (it.time, try ask.topic.form_of(it.source)))
@@ -131,15 +139,19 @@ fn Reader.start_poll(edit self, edit rig: Rig, asks: [Ask]) {
 
   @to_come = @owed.filter_map(it => (it, try forms.get(it.time)))
   @unconfirmed = none
-  @poll = rig.new_request(@who, "01 {hex.text(asks.flat_map(it => it.header()))}")
-  @receive(rig.send(@who, @poll))
+  @poll = poll
+  @receive(rig.send(@who, poll.bytes))
 }
 
-fn Reader.repeat_poll(self, edit rig: Rig) {
-  if @unconfirmed is some(fragment) and not @poll.is_empty() {
-    again = rig.send(@who, @poll)
+// The master may confirm either copy of a first fragment, so that's the same while it's waiting.
+fn Reader.repeat_poll(edit self, edit rig: Rig) {
+  poll = @poll else return
+  if @unconfirmed is some(fragment) and (fragment.bytes[0] & 0x80) != 0 {
+    again = rig.send(@who, poll.bytes)
     expect again[0] == fragment.bytes[0] and again[4..] == fragment.bytes[4..]
     @check_indications(again)
+  } else {
+    @expect_fresh_answer(edit rig, poll)
   }
 }
 
@@ -153,17 +165,28 @@ fn Reader.confirm(edit self, edit rig: Rig, slip: u8 = 0) {
 
   next = rig.send(@who, [0xc0 + (latest + slip) % 16, 0])
   if slip == 0 and @unconfirmed.take() is some(fragment) {
-    @poll = []
     @owed.retain(it => not fragment.events.has(it))
     if [1, 2, 3].all(class => @has_room(class)) { @losses_heard = fragment.losses }
-    if not @to_come.is_empty() { return @receive(next) }
+    if not @to_come.is_empty() {
+      expect next[0] % 16 == (latest + 1) % 16 and (next[0] & 0x80) == 0
+      return @receive(next)
+    }
   }
 
   expect next == []
 }
 
+// A new connection wasn't sent the fragment that was waiting, so it can't confirm it.
+fn Reader.reconnect(edit self, edit rig: Rig, tries_to_confirm: Bool) {
+  rig.reconnect(@who)
+  if @unconfirmed.take() is some(fragment) and tries_to_confirm {
+    expect rig.send(@who, [0xc0 + fragment.bytes[0] % 16, 0]) == []
+  }
+}
+
 // Sends a request that isn't a poll, which ends any answer that's under way.
 fn Reader.command(edit self, edit rig: Rig, request: Str) {
+  @poll = none
   @unconfirmed = none
   @check_indications(rig.send(@who, rig.new_request(@who, request)))
 }
@@ -196,18 +219,20 @@ fn World.change(edit self, who: Who, source: Source) {
   }
 }
 
-// A burst fills more than one fragment, and a run fills one class of a small queue.
+// A burst fills more than one fragment, and a run fills one class of a small queue. A burst of
+// alarms fills more than a fragment with one class, and two of them overflow a queue of 300.
 type Move =
   | change(Source)
   | one_of_each
   | burst
+  | burst_of_alarms
   | run(Source)
   | poll(Asks)
   | collect(Asks)
   | repeat
   | confirm
-  | confirm_wrongly
-  | reconnect
+  | confirm_wrongly(is_early: Bool)
+  | reconnect(tries_to_confirm: Bool)
 
 const every_class: [Ask] = [
   Ask { topic: :class_3 },
@@ -221,6 +246,7 @@ fn World.make(edit self, who: Who, move: Move) {
     :change(source) => @change(who, source)
     :one_of_each => for source in Source.all { @change(who, source) }
     :burst => for i in 0..160 { @change(who, Source.all[i % 3]) }
+    :burst_of_alarms => for _ in 0..240 { @change(who, :power) }
     :run(source) => for _ in 0..5 { @change(who, source) }
     :poll(asks) => @readers[at].start_poll(edit @rig, asks)
     :collect(asks) => {
@@ -229,11 +255,9 @@ fn World.make(edit self, who: Who, move: Move) {
     }
     :repeat => @readers[at].repeat_poll(edit @rig)
     :confirm => @readers[at].confirm(edit @rig)
-    :confirm_wrongly => @readers[at].confirm(edit @rig, slip: 1)
-    :reconnect => {
-      @rig.reconnect(who)
-      @readers[at].unconfirmed = none
-    }
+    :confirm_wrongly(is_early) =>
+      @readers[at].confirm(edit @rig, slip: if is_early { 1 } else { 15 })
+    :reconnect(tries_to_confirm) => @readers[at].reconnect(edit @rig, tries_to_confirm)
   }
 }
 
@@ -244,7 +268,8 @@ fn play(capacity: Int, moves: [(Who, Move)]) {
   // In the end, one poll collects all that's owed, and the next finds nothing.
   for who in Who.all {
     world.make(who, :collect(every_class))
-    expect world.readers[Int(who)].owed == []
+    reader = world.readers[Int(who)]
+    expect reader.owed == [] and reader.losses_heard == reader.losses
     world.make(who, :poll(every_class))
   }
 }
@@ -254,6 +279,26 @@ test "each poll gets just the events that it names, and a confirmation removes j
   moves: List<(Who, Move)>,
 ) {
   play(if is_small { 5 } else { 100 }, moves)
+}
+
+type Step = change | burst | poll | poll_two | repeat | confirm | confirm_wrongly | reconnect
+
+table move_for(step: Step) -> Move {
+  :change          => :change(:power)
+  :burst           => :burst_of_alarms
+  :poll            => :poll([Ask { topic: :class_1 }])
+  :poll_two        => :poll([Ask { topic: :class_1, limit: 2 }])
+  :repeat          => :repeat
+  :confirm         => :confirm
+  :confirm_wrongly => :confirm_wrongly(false)
+  :reconnect       => :reconnect(true)
+}
+
+// With only alarms, every poll has something to do with every event, and answers are often long.
+test "each master gets each event once and in order, or hears of its loss" (
+  steps: List<(Who, Step)>,
+) {
+  play(300, steps.map(((who, step)) => (who, move_for(step))))
 }
 
 test "events leave the middle of a full queue, while more arrive between an answer's fragments" {
