@@ -38,7 +38,6 @@
 - The exercise begins when the program starts. If the machine falls more than a real second behind, the exercise waits for it.
 - After a resume or a change of speed, the next step comes a whole step later. A `resume` or a `speed` that changes nothing doesn't disturb the clock.
 - Script entries with the same time go in the file's order. Each gives the events that it would at the console, however soon it's undone.
-- A script's `pause` holds even if there's no console to resume from.
 - An advance goes on if its console is closed, and `speed` doesn't end it. Its reply shows the clock paused where it ended, even if another console has resumed since.
 
 ### The console and the debrief
